@@ -1,0 +1,22 @@
+# Notes
+
+## Open questions
+- **Which bar is the surplus one?** In a square with both diagonals, any one bar could go. The
+  program names those that are listed last, and lists the other choices. It treats a plate like a
+  bar, and never names the fixed link.
+- **Does a link that's locked to nothing get a shade?** Leaving all such links white would have
+  them share a shade while they move, so each gets a shade of its own.
+- **Is a link that isn't connected to the frame a mistake?** The program accepts it, counts its
+  motions (three for each loose assembly, and any inside it), and says that it's loose.
+
+## Rules that must always hold
+1. The number of motions that I'm told is the true one for pins in general positions, even where one
+   part is overbraced and another is floppy.
+2. A pin that joins three links counts as two joints.
+3. Links share a shade only when they can't move relative to one another, and links that are locked
+   together always share one.
+4. If I leave out any or all of the bars that are called surplus, nothing moves that didn't before.
+5. The sketch is never degenerate: no pins on top of each other, no three in a line, and no pose
+   that has more motions than were counted.
+6. Every sheet warns me that special dimensions, such as parallel bars, may behave differently.
+7. My list of links is never overwritten by its sketch.
