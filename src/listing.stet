@@ -1,0 +1,113 @@
+// Reads the maker's list of links:
+//
+//     title Gate latch
+//     link post: A D  # a comment
+//     link crank: A B
+//     fixed post
+import unicode
+import ./mechanism { Link, Mechanism }
+
+pub type Problem =
+  | not_utf8
+  | unprintable
+  | unknown_keyword(Text)
+  | missing_name(Text)
+  | repeated_keyword(Text)
+  | malformed_link
+  | repeated_link(Text)
+  | repeated_pin(Text)
+  | pin_like_comment(Text)
+  | unknown_link(Text)
+  | no_links
+  | nothing_fixed
+
+// `line` is none if the mistake is in the list as a whole.
+pub data Mistake { line: Int?, problem: Problem }
+
+pub fn Mistake.message(self) -> Text {
+  reason: Text = match @problem {
+    :not_utf8 => "this isn't UTF-8 text"
+    :unprintable => "there's a character here that can't be printed"
+    :unknown_keyword(word) => "expected 'link', 'fixed' or 'title', but found '{word}'"
+    :missing_name(keyword) => "'{keyword}' needs a name after it"
+    :repeated_keyword(keyword) => "there can be only one '{keyword}' line"
+    :malformed_link => "expected a name, one colon and some pins, as in 'link crank: A B'"
+    :repeated_link(name) => "there's already a link called '{name}'"
+    :repeated_pin(name) => "pin '{name}' is on this link twice"
+    :pin_like_comment(name) => "'{name}' can't be a pin, and a comment needs a space after its #"
+    :unknown_link(name) => "there's no link called '{name}'"
+    :no_links => "there are no links: list each as in 'link crank: A B'"
+    :nothing_fixed => "no link is fixed to the frame: name one as in 'fixed toolbar'"
+  }
+
+  if @line is some(number) { "line {number}: {reason}" } else { reason }
+}
+
+data FixedLine { name: Text, line: Int }
+
+type Draft {
+  title: Text? = none,
+  fixed: FixedLine? = none,
+  links: List<Link> = [],
+  pin_numbers: Map<Text, Size> = Map(),
+}
+
+pub fn parse(source: [u8]) -> Mechanism {
+  var draft = Draft {}, line = 0
+  for bytes in (source.strip_prefix("\u{feff}") else source).split('\n') {
+    line += 1
+    draft.add_line(words_of(bytes), line) catch problem { fail Mistake { line, problem } }
+  }
+
+  if draft.links.is_empty() { fail Mistake { line: none, problem: :no_links } }
+  named = draft.fixed else fail Mistake { line: none, problem: :nothing_fixed }
+  fixed = draft.links.find_where(link => link.name == named.name)
+    else fail Mistake { line: named.line, problem: :unknown_link(named.name) }
+  Mechanism { title: draft.title, pin_names: draft.pin_numbers.keys(), links: draft.links, fixed }
+}
+
+// The words before any comment. They're normalized, so that two spellings of an accent name one
+// pin.
+fn words_of(line: [u8]) -> List<Text> {
+  text = line.utf8() else fail Problem.not_utf8
+  var words = List<Text>()
+  for word in unicode.words(text) {
+    if word == "#" or (words.is_empty() and word.starts_with("#")) { break }
+    if not word.chars.all(c => unicode.is_printable(c)) { fail Problem.unprintable }
+    words.push(unicode.nfc(word))
+  }
+
+  words
+}
+
+fn Draft.add_line(edit self, words: [Text], line: Int) {
+  keyword = words.first() else return
+  rest = words[1..].join(" ")
+  match keyword {
+    "link" => @add_link(rest)
+    "title" | "fixed" if rest.is_empty() => fail Problem.missing_name(keyword)
+    "title" if @title is none => @title = rest
+    "fixed" if @fixed is none => @fixed = FixedLine { name: rest, line }
+    "title" | "fixed" => fail Problem.repeated_keyword(keyword)
+    else => fail Problem.unknown_keyword(keyword)
+  }
+}
+
+fn Draft.add_link(edit self, text: Str) {
+  (before, some(after)) = text.cut(':') else fail Problem.malformed_link
+  name = before.trim()
+  spaced = after.replace(",", " ")
+  if name.is_empty() or spaced.is_blank() or after.has(':') { fail Problem.malformed_link }
+  if @links.any(link => link.name == name) { fail Problem.repeated_link(name) }
+
+  var pins = List<Size>()
+  for pin_name in spaced.words() {
+    if pin_name.starts_with("#") { fail Problem.pin_like_comment(pin_name) }
+    next = @pin_numbers.size
+    pin = @pin_numbers.get_or_insert(pin_name, next)
+    if pins.has(pin) { fail Problem.repeated_pin(pin_name) }
+    pins.push(pin)
+  }
+
+  @links.push(Link { name, pins })
+}

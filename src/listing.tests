@@ -1,0 +1,61 @@
+fn refusal(source: [u8]) -> Text {
+  _ = parse(source) catch mistake { return mistake.message() }
+  "accepted"
+}
+
+test "links and pins are numbered as they're first listed" {
+  expect parse("fixed main  beam\ntitle Harrow #2\nlink arm: B, C\nlink main beam : A B")
+    == Mechanism {
+      title: "Harrow #2",
+      pin_names: ["B", "C", "A"],
+      links: [Link { name: "arm", pins: [0, 1] }, Link { name: "main beam", pins: [2, 0] }],
+      fixed: 1,
+    }
+}
+
+test "comments, blank lines and a Windows editor's marks change nothing" {
+  expect parse("\u{feff}#top\r\n\r\n\tlink a: A B # not pins\r\nfixed a\r\n")
+    == parse("link a: A B\nfixed a")
+}
+
+test "pins differ by case, but not by how an accent is encoded" {
+  expect parse("link a: \u{e9} P\nlink b: e\u{301} p\nfixed a").pin_names == ["\u{e9}", "P", "p"]
+}
+
+test "a pin that joins three links counts as two joints, and a lone hole as none" {
+  expect parse("link a: P X\nlink b: P\nlink c: P\nfixed a").joint_count() == 2
+}
+
+test "each mistake is refused with its line" {
+  expect refusal("") == "there are no links: list each as in 'link crank: A B'"
+  expect refusal("link a: A") == "no link is fixed to the frame: name one as in 'fixed toolbar'"
+  expect refusal("fixed b\nlink a: A") == "line 1: there's no link called 'b'"
+  expect refusal("\nbar a: A") == "line 2: expected 'link', 'fixed' or 'title', but found 'bar'"
+  expect refusal("fixed") == "line 1: 'fixed' needs a name after it"
+  expect refusal("fixed a\nfixed b") == "line 2: there can be only one 'fixed' line"
+  expect refusal("title a\ntitle b") == "line 2: there can be only one 'title' line"
+  expect refusal("link a: A\nlink a: B") == "line 2: there's already a link called 'a'"
+  expect refusal("link a: A B A") == "line 1: pin 'A' is on this link twice"
+  expect refusal("link a: A #1")
+    == "line 1: '#1' can't be a pin, and a comment needs a space after its #"
+  expect refusal([0xff]) == "line 1: this isn't UTF-8 text"
+}
+
+test "a link needs a name, one colon and a pin" {
+  expect refusal(each("link", "link a A B", "link : A", "link a:", "link a: ,", "link a: A b: B"))
+    == "line 1: expected a name, one colon and some pins, as in 'link crank: A B'"
+}
+
+test "a character that would spoil a terminal or an SVG file, or hide in a name, is refused" {
+  expect refusal("link a: A{each("\u{0}", "\u{1b}", "\u{200b}", "\u{202e}", "\u{ffff}")}")
+    == "line 1: there's a character here that can't be printed"
+}
+
+test "a damaged list is refused, or else is whole" (position: u8, byte: u8?) {
+  var source = copy "title T\nlink a: A, B # c\nlink b: B C\nfixed a\n".bytes
+  at = Int(position) % source.size
+  if byte is some(changed) { source[at] = changed } else { source.truncate(at) }
+  read = parse(source) catch _ { return }
+  expect read.links.all(link => not link.pins.is_empty())
+  expect read.links_by_pin().all(links => not links.is_empty())
+}
