@@ -1,0 +1,39 @@
+// Mechanisms for the tests to share.
+import random
+import ./listing
+import ./mechanism { Mechanism }
+
+pub const four_bar = "AD AB BC CD"
+pub const watt_six_bar = "ADG AB BC CDE EF FG"
+pub const stephenson_six_bar = "ADG AB BCE CD EF FG"
+pub const peaucellier = "OQ QP OA OB PA PB AT BT"
+pub const jansen_leg = "OF OM MA MC FAB FC BD CDE"
+
+// Each word is a link, and its letters are its pins. The first link is fixed. A link is named by
+// its word in lower case, with a ' added if that's taken.
+pub fn listing_of(words: Str) -> Text {
+  var text = "", names = List<Text>()
+  for word in words.words() {
+    var name = word.lower_ascii()
+    while names.has(name) { name += "'" }
+    text += "link {name}: {word.char_list().map(pin => "{pin}").join(" ")}\n"
+    names.push(name)
+  }
+
+  text + "fixed {names[0]}\n"
+}
+
+pub fn pinned(words: Str) -> Mechanism { listing.parse(listing_of(words)) }
+
+// A few links on a few pins, so that shared pins, doubled links and locks are all common.
+pub fn random_mechanism(seed: Int) -> Mechanism {
+  var rng = random.new(seed), words = List<Text>()
+  letters = "ABCDEFGHIJKL".char_list()
+  pin_count = 4 + rng.below(9)
+  for _ in 0..1 + rng.below(12) {
+    size = [1, 2, 2, 2, 2, 2, 2, 3, 3, 4][rng.below(10)]
+    words.push(rng.sample(letters[..pin_count], size).map(pin => "{pin}").join(""))
+  }
+
+  Mechanism { ..pinned(words.join(" ")), fixed: rng.below(words.size) }
+}
