@@ -42,3 +42,30 @@ test "motions and redundant constraints match the velocity equations" {
   expect found.motions == model.motions(mechanism.links)
   expect found.redundant_constraints == model.redundant_constraints(mechanism.links)
 }
+
+test "a braced coupler is one piece, and the fixed link's piece comes first" {
+  expect analyze(pinned("AD AB BC BE CE CD")).pieces == [[0], [1], [2, 3, 4], [5]]
+  expect analyze(Mechanism { ..pinned(samples.four_bar), fixed: 2 }).pieces == [[2], [0], [1], [3]]
+}
+
+test "two triangles that share one pin are two clusters" {
+  expect analyze(pinned("AB BC CA CD DE EC")).clusters() == [[0, 1, 2], [3, 4, 5]]
+}
+
+test "a cluster needn't have a triangle in it" {
+  expect analyze(pinned("AX AY AZ BX BY BZ CX CY CZ")).pieces.size == 1
+  expect analyze(pinned("AX AY AZ BX BY BZ CX CY")).pieces.size == 8
+}
+
+test "two links are in one piece just when welding them together would take no motion away" {
+  mechanism = random_mechanism(each(0..500))
+  pieces = analyze(mechanism).pieces
+  unwelded = model.motions(mechanism.links)
+  for a in 0..mechanism.links.size {
+    expect pieces.count(piece => piece.has(a)) == 1
+    for b in 0..a {
+      is_locked = model.motions(mechanism.links, [(a, b)]) == unwelded
+      expect pieces.any(piece => piece.has(a) and piece.has(b)) == is_locked
+    }
+  }
+}
