@@ -9,21 +9,34 @@ pub data Rigidity {
   // Each piece lists links that can't move relative to one another, and every link is in just one.
   // The fixed link's piece is first.
   pieces: List<List<Size>>,
+  dispensable: List<Size>,  // Any one of these links could be left out.
+  surplus: List<Size>,      // Any or all of these could be left out.
 }
 
 pub fn analyze(mechanism: Mechanism) -> Rigidity {
   skeleton = Skeleton.of(mechanism)
   var game = skeleton.play()
-  motions = game.free_pebbles() - pebbles.freedoms_of_a_body
+  motions = motions_left(game)
+  pieces = rigid_pieces(skeleton, edit game, mechanism.fixed)
+
+  // A link that's locked to no other is all that holds its pins apart.
+  locked = pieces.filter(piece => piece.size > 1).flat_map(piece => piece).sorted()
+  dispensable = locked.filter(
+    link => link != mechanism.fixed and motions_left(skeleton.play(Set.of([link]))) == motions
+  )
   Rigidity {
     motions,
     redundant_constraints: motions - mechanism.gruebler_count(),
-    pieces: rigid_pieces(skeleton, edit game, mechanism.fixed),
+    pieces,
+    dispensable,
+    surplus: surplus_among(dispensable, skeleton, motions),
   }
 }
 
 // The pieces that have more than one link.
 pub fn Rigidity.clusters(self) -> List<List<Size>> { @pieces.filter(piece => piece.size > 1) }
+
+fn motions_left(game: Game) -> Int { game.free_pebbles() - pebbles.freedoms_of_a_body }
 
 fn rigid_pieces(skeleton: Skeleton, edit game: Game, fixed: Size) -> List<List<Size>> {
   var pieces = List<List<Size>>(), is_placed = List.filled(skeleton.bodies.size, false)
@@ -42,4 +55,16 @@ fn rigid_pieces(skeleton: Skeleton, edit game: Game, fixed: Size) -> List<List<S
   }
 
   pieces
+}
+
+// Leaves out links while that frees nothing. It starts from the last, since a brace is usually
+// listed after what it braces.
+fn surplus_among(dispensable: [Size], skeleton: Skeleton, motions: Int) -> List<Size> {
+  var left_out = Set<Size>()
+  for link in reverse dispensable {
+    left_out.add(link)
+    if motions_left(skeleton.play(left_out)) != motions { _ = left_out.swap_remove(link) }
+  }
+
+  left_out.keys().sorted()
 }

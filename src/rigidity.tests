@@ -69,3 +69,54 @@ test "two links are in one piece just when welding them together would take no m
     }
   }
 }
+
+test "the last diagonal of a square is surplus, though any bar but the fixed one could go" {
+  found = analyze(pinned("AB BC CD DA AC BD"))
+  expect found.surplus == [5]
+  expect found.dispensable == [1, 2, 3, 4, 5]
+}
+
+test "a bar that's needed for a lock isn't surplus, even beside one that is" {
+  expect analyze(pinned("AB BC CA")).dispensable.is_empty()
+  expect analyze(pinned("AB BC BC CA")).dispensable == [1, 2]
+}
+
+test "a whole plate can be surplus, and plates can be overbraced with none to spare" {
+  expect analyze(pinned("ABC ABC")).surplus == [1]
+
+  three_bolts = analyze(pinned("ABC ABCD DE"))
+  expect three_bolts.redundant_constraints == 3
+  expect three_bolts.surplus.is_empty()
+}
+
+fn model_motions_without(mechanism: Mechanism, left_out: [Size]) -> Int {
+  names = left_out.map(link => mechanism.links[link].name)
+  model.motions(mechanism.links.filter(link => not names.has(link.name)))
+}
+
+test "leaving out one dispensable link, or any run of the surplus ones, changes no motion" {
+  mechanism = random_mechanism(each(0..500))
+  found = analyze(mechanism)
+  expect not found.dispensable.has(mechanism.fixed)
+  for link in found.dispensable {
+    expect model_motions_without(mechanism, [link]) == found.motions
+  }
+
+  for end in 0..=found.surplus.size {
+    for start in 0..end {
+      expect model_motions_without(mechanism, found.surplus[start..end]) == found.motions
+    }
+  }
+}
+
+test "once the surplus is left out, each link that remains holds a motion or carries a shared pin" {
+  mechanism = random_mechanism(each(0..500))
+  found = analyze(mechanism)
+  shared = mechanism.links_by_pin().filter(links => links.size > 1)
+  for link in 0..mechanism.links.size {
+    if link == mechanism.fixed or found.surplus.has(link) { continue }
+    left_out = found.surplus + [link]
+    expect shared.any(links => links.all(other => left_out.has(other)))
+      or model_motions_without(mechanism, left_out) != found.motions
+  }
+}

@@ -38,9 +38,11 @@ pub fn distances_in(body: [Size]) -> List<(Size, Size)> {
   distances
 }
 
-pub fn Skeleton.play(self) -> Game {
+// The points of the links that are left out stay in the game.
+pub fn Skeleton.play(self, left_out: Set<Size> = Set()) -> Game {
   var game = Game(@point_count)
-  for body in @bodies {
+  for link, body in @bodies {
+    if left_out.has(link) { continue }
     for (a, b) in distances_in(body) { _ = game.hold_apart(a, b) }
   }
 
