@@ -1,4 +1,5 @@
 // Which links are pinned together. Links and pins are numbered in the order that they were listed.
+import graph
 
 pub data Link { name: Text, pins: List<Size> }
 
@@ -32,3 +33,23 @@ pub fn Mechanism.joint_count(self) -> Int {
 
 // Gruebler's count of the motions, which is too low by one for each redundant constraint.
 pub fn Mechanism.gruebler_count(self) -> Int { 3 * (@links.size - 1) - 2 * @joint_count() }
+
+pub fn Mechanism.is_grounded(self, pin: Size) -> Bool { @links[@fixed].pins.has(pin) }
+
+// The groups of links that would still hang together if the fixed link were taken away.
+pub fn Mechanism.branches(self) -> List<List<Size>> {
+  var joined = graph.UnionFind.new()
+  for index, link in @links {
+    if index == @fixed { continue }
+    for pin in link.pins { _ = joined.union(link.pins[0], pin) }
+  }
+
+  var branches = Map<Size, List<Size>>()
+  for index, link in @links {
+    if index != @fixed {
+      branches.get_or_insert(joined.find(link.pins[0]), []).push(index)
+    }
+  }
+
+  branches.values()
+}

@@ -1,0 +1,132 @@
+// Puts the results in the maker's words.
+import unicode
+import unicode/wrapping
+import ./mechanism { Mechanism }
+import ./rigidity { Rigidity }
+
+pub const caveat = "Motion counts are exact for pins in general positions. Special dimensions, such as parallel bars or pins in a line, may behave differently."
+const text_columns = 80.0
+
+pub data Finding { heading: Text, detail: Text }
+pub data Report { title: Text, verdict: Text, findings: List<Finding> }
+
+pub fn Report.of(mechanism: Mechanism, found: Rigidity) -> Report {
+  Report {
+    title: mechanism.title else "Linkage",
+    verdict: verdict_for(found.motions),
+    findings: counts(mechanism, found)
+      + clusters(mechanism, found)
+      + surplus(mechanism, found)
+      + likely_slips(mechanism),
+  }
+}
+
+pub fn Report.plain_text(self) -> Text {
+  var lines: List<Text> = [@title, @verdict, ""]
+  for finding in @findings {
+    lines.push(wrapped("{finding.heading}: {finding.detail}", text_columns - 2.0).join("\n  "))
+  }
+
+  "{lines.join("\n")}\n\n{wrapped(caveat, text_columns).join("\n")}\n"
+}
+
+fn wrapped(text: Str, columns: F64) -> List<Text> {
+  wrapping.at_spaces(text, columns, word => F64(unicode.display_width(word)))
+}
+
+fn verdict_for(motions: Int) -> Text {
+  if motions == 0 { return "It can't move: 0 motions are left." }
+  "It can move: {motions.with_noun("motion is", "motions are")} left."
+}
+
+fn names_of(mechanism: Mechanism, links: [Size]) -> Text {
+  links.map(link => mechanism.links[link].name).join(", ")
+}
+
+// Shows the working, so that it can be checked against Gruebler's formula.
+fn counts(mechanism: Mechanism, found: Rigidity) -> List<Finding> {
+  (links, joints) = (mechanism.links.size, mechanism.joint_count())
+  var crowded = List<Text>()
+  for pin, name in mechanism.pin_names {
+    count = mechanism.joints_at(pin)
+    if count > 1 { crowded.push("pin {name} counts as {count}") }
+  }
+
+  aside = if crowded.is_empty() { "" } else { " ({crowded.join(", ")})" }
+  [
+    Finding {
+      heading: "Links",
+      detail: "{links}, with {mechanism.links[mechanism.fixed].name} fixed",
+    },
+    Finding { heading: "Joints", detail: "{joints}{aside}" },
+    Finding {
+      heading: "Motions",
+      detail: "3 x ({links} - 1) - 2 x {joints} + {found.redundant_constraints} redundant = {found.motions}",
+    },
+  ]
+}
+
+fn clusters(mechanism: Mechanism, found: Rigidity) -> List<Finding> {
+  var findings = List<Finding>()
+  for index, links in found.clusters() {
+    state = if links.has(mechanism.fixed) { "locked to the frame" } else { "moving as one piece" }
+    findings.push(Finding {
+      heading: "Cluster {index + 1}",
+      detail: "{names_of(mechanism, links)} ({state})",
+    })
+  }
+
+  if findings.is_empty() {
+    [Finding { heading: "Locked clusters", detail: "none" }]
+  } else {
+    findings
+  }
+}
+
+fn surplus(mechanism: Mechanism, found: Rigidity) -> List<Finding> {
+  names = names_of(mechanism, found.surplus)
+  detail: Text = match found.surplus.size {
+    0 if found.redundant_constraints == 0 => "none"
+    0 => "none, though it's overbraced, so some holes have to line up exactly"
+    1 => "{names} (leaving it out frees nothing)"
+    else => "{names} (leaving out any or all of them frees nothing)"
+  }
+
+  var findings: List<Finding> = [Finding { heading: "Surplus bars", detail }]
+  others = found.dispensable.filter(link => not found.surplus.has(link))
+  if not others.is_empty() {
+    findings.push(Finding {
+      heading: "Or instead",
+      detail: "any one of {names_of(mechanism, others)}",
+    })
+  }
+
+  findings
+}
+
+// A mistyped pin shows up as one of these.
+fn likely_slips(mechanism: Mechanism) -> List<Finding> {
+  var findings = List<Finding>(), holes = List<Text>()
+  for pin, links in mechanism.links_by_pin() {
+    if links.size == 1 {
+      holes.push("{mechanism.pin_names[pin]} (on {names_of(mechanism, links)})")
+    }
+  }
+
+  if not holes.is_empty() {
+    findings.push(Finding { heading: "Unshared pins", detail: holes.join(", ") })
+  }
+
+  for links in mechanism.branches() {
+    if links.any(link => mechanism.links[link].pins.any(pin => mechanism.is_grounded(pin))) {
+      continue
+    }
+
+    findings.push(Finding {
+      heading: "Loose",
+      detail: "{names_of(mechanism, links)} (not connected to the frame, which accounts for 3 motions)",
+    })
+  }
+
+  findings
+}
