@@ -1,0 +1,132 @@
+// Turns rough positions into exact ones that are in no way special. They're whole numbers, so that
+// this is decided without rounding, about the very positions that are drawn.
+import random { Rng }
+import ./mechanism { Mechanism }
+import ./skeleton
+
+const min_gap = 40
+const prime = 2_147_483_647
+
+// A shaken pose is special only by a rare chance, so this many in a row mean that the count is
+// wrong.
+const max_attempts = 30
+
+pub data Point { x: Int, y: Int }
+
+pub spec fn are_apart(a: Point, b: Point) -> Bool {
+  (a.x - b.x) * (a.x - b.x) + (a.y - b.y) * (a.y - b.y) >= 40 * 40
+}
+
+pub spec fn are_in_line(a: Point, b: Point, c: Point) -> Bool {
+  (a.x - c.x) * (b.y - c.y) == (a.y - c.y) * (b.x - c.x)
+}
+
+pub spec fn is_nondegenerate(points: [Point]) -> Bool {
+  every k in 0..points.size {
+    every j in 0..k {
+      are_apart(points[j], points[k])
+        and every i in 0..j { not are_in_line(points[i], points[j], points[k]) }
+    }
+  }
+}
+
+// `wanted` begins with a position for each pin. Any further points are kept clear in the same way.
+pub fn choose(mechanism: Mechanism, motions: Int, wanted: [Point], edit rng: Rng) -> List<Point> {
+  claim result.size == wanted.size and is_nondegenerate(result)
+  claim motions_at(mechanism, result) == motions
+
+  for shake in 0..max_attempts {
+    points = settle(wanted, shake, edit rng)
+    if motions_at(mechanism, points) == motions { return points }
+  }
+
+  panic("no pose has the motions that the pebble game counted")
+}
+
+// Places the points in turn, each as near to where it's wanted as the earlier ones allow.
+fn settle(wanted: [Point], shake: Int, edit rng: Rng) -> List<Point> {
+  claim result.size == wanted.size and is_nondegenerate(result)
+
+  var placed = List<Point>()
+  for target in wanted {
+    placed.push(free_point_near(target, placed, shake, edit rng))
+  }
+
+  placed
+}
+
+fn free_point_near(target: Point, placed: [Point], shake: Int, edit rng: Rng) -> Point {
+  var reach = shake
+  loop {
+    point = Point {
+      x: target.x + rng.between(-reach, reach),
+      y: target.y + rng.between(-reach, reach),
+    }
+
+    if fits_among(placed, point) { return point }
+    reach += 1
+  }
+}
+
+fn fits_among(placed: [Point], point: Point) -> Bool {
+  claim result == every j in 0..placed.size {
+    are_apart(placed[j], point) and every i in 0..j { not are_in_line(placed[i], placed[j], point) }
+  }
+
+  // The quick test comes first, since it's the one that fails in a crowd.
+  for other in placed {
+    (dx, dy) = (other.x - point.x, other.y - point.y)
+    if dx * dx + dy * dy < min_gap * min_gap { return false }
+  }
+
+  for at, other in placed {
+    (dx, dy) = (other.x - point.x, other.y - point.y)
+    if placed[..at].any(third => (third.x - point.x) * dy == (third.y - point.y) * dx) {
+      return false
+    }
+  }
+
+  true
+}
+
+// The ways that the mechanism can start to move from just this pose, by the rank of its rigidity
+// matrix. Like a special pose, working modulo a prime can only add motions. So a pose that has the
+// general count here has it in exact arithmetic too.
+pub fn motions_at(mechanism: Mechanism, points: [Point]) -> Int {
+  columns = 2 * mechanism.pin_names.size
+  var rows_by_lead = Map<Int, List<u32>>()
+  for link in mechanism.links {
+    for (a, b) in skeleton.distances_in(link.pins) {
+      var row = List.filled(columns, u32(0))
+      for (near, far) in [(a, b), (b, a)] {
+        row[2 * near] = residue(points[near].x - points[far].x)
+        row[2 * near + 1] = residue(points[near].y - points[far].y)
+      }
+
+      add_if_independent(edit rows_by_lead, row)
+    }
+  }
+
+  // A link with one pin can spin without moving any pin.
+  spins = mechanism.links.count(link => link.pins.size == 1)
+  columns - rows_by_lead.size + spins - 3
+}
+
+fn residue(number: Int) -> u32 { u32(number.floor_mod(prime)) }
+
+// Gaussian elimination. Each row that's kept is filed by its first column that isn't zero.
+fn add_if_independent(edit rows_by_lead: Map<Int, List<u32>>, take row: List<u32>) {
+  for lead in 0..row.size {
+    factor = Int(row[lead])
+    if factor == 0 { continue }
+    pivot = rows_by_lead.get(lead) else {
+      rows_by_lead[lead] = row
+      return
+    }
+
+    scale = Int(pivot[lead])
+    for column in lead..row.size {
+      row[column] = residue(scale * row[column] - factor * pivot[column])
+    }
+  }
+}

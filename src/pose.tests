@@ -1,0 +1,34 @@
+import ./rigidity
+import ./samples { pinned, random_mechanism }
+
+fn points_at(pairs: [(Int, Int)]) -> List<Point> { pairs.map(((x, y)) => Point { x, y }) }
+
+test "a clear pose is kept as it is" {
+  wanted = points_at([(0, 0), (200, 0), (20, 100), (170, 140)])
+  var rng = random.new(1)
+  expect choose(pinned(samples.four_bar), 1, wanted, edit rng) == wanted
+}
+
+test "a plate on three parallel bars can move, so that pose is changed" {
+  mechanism = pinned("ABC DEF AD BE CF")
+  parallel = points_at([(0, 0), (100, 30), (200, 0), (10, 100), (110, 130), (210, 100)])
+  expect rigidity.analyze(mechanism).motions == 0
+  expect motions_at(mechanism, parallel) == 1
+
+  var rng = random.new(1)
+  expect motions_at(mechanism, choose(mechanism, 0, parallel, edit rng)) == 0
+}
+
+test "a flat triangle can start to move, and a proper one can't" {
+  expect motions_at(pinned("AB BC CA"), points_at([(0, 0), (200, 0), (100, 0)])) == 1
+  expect motions_at(pinned("AB BC CA"), points_at([(0, 0), (200, 0), (100, 1)])) == 0
+}
+
+test "a pose is found even if all the pins start in one place, or in one line" {
+  mechanism = random_mechanism(each(0..200))
+  step = each(0, 50)
+  wanted = List.filled_by(mechanism.pin_names.size, pin => Point { x: step * pin, y: 0 })
+  var rng = random.new(1)
+  expect choose(mechanism, rigidity.analyze(mechanism).motions, wanted, edit rng).size
+    == wanted.size
+}
