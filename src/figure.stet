@@ -1,0 +1,48 @@
+// Decides what each link looks like, before anything has a position.
+import ./mechanism { Mechanism }
+
+pub type Form = ground | bar | plate
+
+// A bar runs through its nodes in order, and a plate surrounds them.
+pub data Shape { form: Form, nodes: List<Size> }
+
+// The nodes are the pins, followed by the corners that only the drawing has. There's a shape for
+// each link.
+pub data Figure { node_count: Size, shapes: List<Shape> }
+
+pub fn Figure.of(mechanism: Mechanism) -> Figure {
+  var figure = Figure { node_count: mechanism.pin_names.size, shapes: [] }
+  for index, link in mechanism.links {
+    shape = shape_of(mechanism, index, figure.node_count)
+    figure.node_count += shape.nodes.size - link.pins.size
+    figure.shapes.push(shape)
+  }
+
+  figure
+}
+
+// A link gets an extra corner if its pins alone would leave nothing to see.
+fn shape_of(mechanism: Mechanism, link: Size, corner: Size) -> Shape {
+  pins = mechanism.links[link].pins
+  if link == mechanism.fixed { return Shape { form: :ground, nodes: pins } }
+
+  is_hidden = is_covered(mechanism, link)
+  match pins {
+    [only] => Shape { form: :bar, nodes: [only, corner] }
+    [a, b] if is_hidden => Shape { form: :bar, nodes: [a, corner, b] }
+    [_, _] => Shape { form: :bar, nodes: pins }
+    _ if is_hidden => Shape { form: :plate, nodes: pins + [corner] }
+    else => Shape { form: :plate, nodes: pins }
+  }
+}
+
+// Whether a larger link, or an earlier twin, has all of this link's pins.
+fn is_covered(mechanism: Mechanism, link: Size) -> Bool {
+  pins = mechanism.links[link].pins
+  for index, other in mechanism.links {
+    if index == mechanism.fixed or (index >= link and other.pins.size == pins.size) { continue }
+    if pins.all(pin => other.pins.has(pin)) { return true }
+  }
+
+  false
+}
