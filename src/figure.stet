@@ -1,10 +1,21 @@
 // Decides what each link looks like, before anything has a position.
+import ./geometry { Vec }
 import ./mechanism { Mechanism }
 
 pub type Form = ground | bar | plate
 
 // A bar runs through its nodes in order, and a plate surrounds them.
 pub data Shape { form: Form, nodes: List<Size> }
+
+// The convex outlines that a moving link is drawn around.
+pub fn Shape.outlines(self, positions: [Vec]) -> List<List<Vec>> {
+  points = @nodes.map(node => positions[node])
+  match @form {
+    :ground => []
+    :bar => List.filled_by(points.size - 1, at => copy points[at..at + 2])
+    :plate => [geometry.convex_hull(points)]
+  }
+}
 
 // The nodes are the pins, followed by the corners that only the drawing has. There's a shape for
 // each link.

@@ -1,0 +1,93 @@
+// Chooses where each node of a figure goes, in pixels, with the ground at y = 0 and y upward.
+import random { Rng }
+import vectors { vec2 }
+import ./branch { Branch, Part, pedestal_height }
+import ./figure { Figure }
+import ./geometry { Vec }
+import ./mechanism { Mechanism }
+import ./pose { Point }
+import ./search
+
+const branch_spacing = 0.9
+
+// `bar_length` is the typical distance between a link's pins.
+pub fn arrange(
+  mechanism: Mechanism,
+  figure: Figure,
+  motions: Int,
+  bar_length: F64,
+  seed: Int,
+) -> List<Point> {
+  claim result.size == figure.node_count and pose.is_nondegenerate(result)
+  claim pose.motions_at(mechanism, result) == motions
+
+  var rng = random.new(seed)
+  wanted =
+    side_by_side(mechanism, figure, edit rng).map(position => nearest_point(position * bar_length))
+  pose.choose(mechanism, motions, wanted, edit rng)
+}
+
+fn nearest_point(position: Vec) -> Point {
+  Point {
+    x: position.x.round().to_int() else panic("positions are finite"),
+    y: position.y.round().to_int() else panic("positions are finite"),
+  }
+}
+
+// Branches only meet through the fixed link, so each gets its own stretch of the ground.
+fn side_by_side(mechanism: Mechanism, figure: Figure, edit rng: Rng) -> List<Vec> {
+  claim result.size == figure.node_count
+
+  var positions = List.filled(figure.node_count, vec2(0.0, 0.0)), left = 0.0
+  for links in mechanism.branches() {
+    nodes = Set.of(links.flat_map(link => figure.shapes[link].nodes)).keys()
+    grounded: List<Size> = mechanism.links[mechanism.fixed].pins.filter_map(pin => nodes.find(pin))
+    pedestals = grounded.map(node => Part { form: :ground, nodes: [node], length: pedestal_height })
+    parts = parts_of(figure, links, nodes, edit rng) + pedestals
+    found =
+      in_reading_order(search.clearest_positions(Branch(nodes.size, parts), edit rng), grounded)
+    (low, high) = geometry.bounds(found)
+    for at, node in nodes { positions[node] = found[at] + vec2(left - low.x, 0.0) }
+    left += high.x - low.x + branch_spacing
+  }
+
+  for pin, links in mechanism.links_by_pin() {
+    if links != [mechanism.fixed] { continue }
+    positions[pin] = vec2(left, pedestal_height)
+    left += branch_spacing
+  }
+
+  positions
+}
+
+// A branch numbers its nodes by their places in `nodes`. Lengths vary, since equal ones would
+// suggest a special dimension.
+fn parts_of(figure: Figure, links: [Size], nodes: [Size], edit rng: Rng) -> List<Part> {
+  var parts = List<Part>()
+  for link in links {
+    shape = figure.shapes[link]
+    local: List<Size> =
+      shape.nodes.map(node => nodes.find(node) else panic("a branch has its links' nodes"))
+    length = 0.9 + 0.45 * rng.float()
+    if shape.form is :plate {
+      parts.push(Part { form: :plate, nodes: local, length })
+    } else {
+      for at in 1..local.size {
+        parts.push(Part { form: :bar, nodes: [local[at - 1], local[at]], length })
+      }
+    }
+  }
+
+  parts
+}
+
+// Mirrors a picture if that puts the fixed link's first pin to the left of its last.
+fn in_reading_order(take positions: List<Vec>, grounded: [Size]) -> List<Vec> {
+  if grounded.size < 2 or positions[grounded[0]].x < positions[grounded[grounded.size - 1]].x {
+    return positions
+  }
+
+  positions.map(position => vec2(-position.x, position.y))
+}
+
+pub fn position_of(point: Point) -> Vec { vec2(F64(point.x), F64(point.y)) }
