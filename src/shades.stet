@@ -1,0 +1,58 @@
+// Gives each rigid piece a shade of its own. They're all light, so that dark lettering shows on
+// them.
+import colors { Color }
+import random { Rng }
+
+// The first, a steel gray, is for the fixed link's piece.
+const palette: List<Color> = [
+  "#b8c0c8", "#f6c550", "#7fbde9", "#93d08f", "#f39a83", "#c6a8e6", "#7fdcd2", "#f7b9d6", "#d9e876",
+  "#c9a577", "#fbe9c0", "#d3e2ff",
+].map(hex => colors.parse(hex) else panic("the palette is in hex"))
+
+// The shade of each link.
+pub fn of_links(pieces: [List<Size>], link_count: Size) -> List<Color> {
+  claim result.size == link_count
+  claim every a in 0..link_count {
+    every b in 0..link_count {
+      if result[a] == result[b] {
+        any piece in pieces { piece.has(a) and piece.has(b) }
+      }
+    }
+  }
+
+  shades = distinct_shades(pieces.size)
+  List.filled_by(
+    link_count,
+    link => shades[
+      pieces.find_where(piece => piece.has(link)) else panic("each link is in a piece")
+    ],
+  )
+}
+
+fn distinct_shades(count: Size) -> List<Color> {
+  claim result.size == count
+  claim every j in 0..count {
+    every i in 0..j { result[i] != result[j] }
+  }
+
+  var shades = List<Color>(), rng = random.new(0)
+  while shades.size < count {
+    shades.push_unique(palette.get(shades.size) else unlike(shades, edit rng))
+  }
+
+  shades
+}
+
+// Of some random light colors, the one that looks least like any that's taken.
+fn unlike(taken: [Color], edit rng: Rng) -> Color {
+  looks = taken.map(color => color.to_oklab())
+  candidates =
+    List.filled_by(64, _ => colors.rgb(light(edit rng), light(edit rng), light(edit rng)))
+  candidates.max_by(color => {
+    (l, a, b) = color.to_oklab()
+    looks.map(look => (look.0 - l).powi(2) + (look.1 - a).powi(2) + (look.2 - b).powi(2)).min()
+      else F64.infinity()
+  }) else panic("there are 64 candidates")
+}
+
+fn light(edit rng: Rng) -> u8 { u8(rng.between(120, 245)) }

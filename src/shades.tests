@@ -1,0 +1,16 @@
+test "the links of a piece share its shade" {
+  expect of_links([[1], [0, 3], [2]], 4) == [palette[1], palette[0], palette[2], palette[1]]
+}
+
+test "forty shades can be told apart by eye, and not only by their codes" {
+  looks = distinct_shades(40).map(shade => shade.to_oklab())
+  for at, (l, a, b) in looks {
+    for other in looks[..at] {
+      expect ((other.0 - l).powi(2) + (other.1 - a).powi(2) + (other.2 - b).powi(2)).sqrt() > 0.04
+    }
+  }
+}
+
+test "the shades don't run out" {
+  expect Set.of(distinct_shades(300).map(shade => shade.rgba)).size == 300
+}
