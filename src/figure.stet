@@ -2,7 +2,12 @@
 import ./geometry { Vec }
 import ./mechanism { Mechanism }
 
-pub type Form = ground | bar | plate
+// `margin` is how many pixels the steel reaches beyond the nodes.
+pub table Form | margin: F64 {
+  ground       | 16.0
+  bar          | 13.0
+  plate        | 18.0
+}
 
 // A bar runs through its nodes in order, and a plate surrounds them.
 pub data Shape { form: Form, nodes: List<Size> }

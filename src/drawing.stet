@@ -1,0 +1,80 @@
+// Draws the mechanism itself.
+import colors { Color }
+import markup
+import vectors { vec2 }
+import ./figure { Shape }
+import ./geometry { Vec }
+import ./mechanism { Mechanism }
+import ./rigidity { Rigidity }
+import ./sketch { Sketch }
+import ./svg { ink, xy }
+
+const surplus_red = "#c1272d"
+const beam_depth = 26.0
+
+// `low` and `high` are the corners of a box that holds all of it.
+pub data Drawing { body: Html, low: Vec, high: Vec }
+
+pub fn Drawing.of(mechanism: Mechanism, found: Rigidity, sketch: Sketch) -> Drawing {
+  (low, high) = geometry.bounds(sketch.positions)
+  beam_left = vec2(low.x - 70.0, sketch.ground_level())
+  var layers: List<Html> = [fixed_link(mechanism, sketch, beam_left, high.x - low.x + 140.0)]
+
+  // Large plates go underneath, where they hide the least.
+  moving =
+    List.filled_by(mechanism.links.size, link => link).filter(link => link != mechanism.fixed)
+  for link in moving.sorted_by(link => -mechanism.links[link].pins.size) {
+    outline = link_outline(sketch.figure.shapes[link], sketch.positions, found.surplus.has(link))
+    layers.push(shaded(link, sketch.shades[link], outline))
+  }
+
+  for pin, links in mechanism.links_by_pin() {
+    symbol = if links.size > 1 { pivot(sketch.positions[pin]) } else { hole(sketch.positions[pin]) }
+    layers.push("<g id='pin-{pin + 1}'>{symbol}</g>\n")
+  }
+
+  Drawing {
+    body: inked(Html.join(layers)),
+    low: beam_left - vec2(0.0, beam_depth + 10.0),
+    high: high + vec2(70.0, 25.0),
+  }
+}
+
+// Gives symbols their outlines.
+pub fn inked(symbols: Html) -> Html {
+  "<g stroke='{ink}' stroke-width='1.6' stroke-linejoin='round'>\n{symbols}</g>\n"
+}
+
+fn shaded(link: Size, shade: Color, shape: Html) -> Html {
+  "<g id='link-{link + 1}' fill='{shade}'>{shape}</g>\n"
+}
+
+fn fixed_link(mechanism: Mechanism, sketch: Sketch, left: Vec, width: F64) -> Html {
+  pedestals =
+    mechanism.links[mechanism.fixed].pins.map(pin => pedestal(sketch.positions[pin], left.y))
+  hatching = svg.hatching(left - vec2(0.0, beam_depth), width)
+  beam: Html = "<path d='M{xy(left)}h{svg.number(width)}v{beam_depth}h{svg.number(-width)}Z'/>"
+  shaded(mechanism.fixed, sketch.shades[mechanism.fixed], "{pedestals}{beam}{hatching}")
+}
+
+pub fn pedestal(pin: Vec, level: F64) -> Html {
+  half_width = min((pin.y - level) * 0.6, 26.0)
+  "<path d='M{xy(pin)}L{xy(vec2(pin.x - half_width, level))}L{xy(vec2(pin.x + half_width, level))}Z'/>"
+}
+
+pub fn link_outline(shape: Shape, positions: [Vec], is_surplus: Bool) -> Html {
+  points = shape.nodes.map(node => positions[node])
+  ring = if shape.form is :plate {
+    geometry.convex_hull(points)
+  } else {
+    points + points[1..points.size - 1].reversed()
+  }
+
+  path = svg.path_around(ring, shape.form.margin)
+  if not is_surplus { return "<path d='{path}'/>" }
+  "<path d='{path}' stroke='{surplus_red}' stroke-width='2.5' stroke-dasharray='8 5'/>"
+}
+
+pub fn pivot(at: Vec) -> Html { "{svg.circle(at, 7.5, "white")}{svg.circle(at, 2.0, ink)}" }
+
+pub fn hole(at: Vec) -> Html { svg.circle(at, 4.5, "white") }
