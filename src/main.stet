@@ -1,41 +1,82 @@
 import cli
 import io
 import system
+import ./drawing { Drawing }
 import ./listing
+import ./mechanism { Mechanism }
 import ./report { Report }
 import ./rigidity
+import ./sheet
+import ./sketch { Sketch }
 
-table Failure | exit_code: u8 {
-  bad_listing | 1
-  unreadable  | 2
-  output_lost | 3
+table Failure   | exit_code: u8 {
+  bad_listing   | 1
+  bad_arguments | 2
+  output_lost   | 3
 }
 
-// Counts the motions of a flat linkage, and finds its locked clusters and surplus bars.
+// Counts the motions of a flat linkage, finds its locked clusters and surplus bars, and sketches
+// it.
 //
 // FILE has a line such as "link crank: A B" for each link and its pins, one such as "fixed
 // toolbar", and may have one such as "title Folding wing".
 data Options {
   file: cli.FileOrDash,  // the list of links, or - for standard input
+  out: cli.FileOrDash?,  // save the sketch, or with -, print it in place of the report
+  seed: Int = 1,         // another number gives another arrangement of the sketch
 }
 
-Options is cli.Cli { file as "FILE" }
+Options is cli.Cli { file as "FILE", out as "-o --out SVG" }
 
 fn stop(failure: Failure, message: Str) -> u8 {
   io.report(failure.exit_code, "linkage: {system.unquoted_line(message)}")
 }
 
-fn main() -> u8 {
-  options = cli.read<Options>("linkage") catch e { return cli.report(e) }
-  source = io.reader_or_stdin(options.file.path()).read_all() catch e {
-    return stop(:unreadable, "{e}")
+// `file` identifies where the bytes came from, unless that was a pipe or a terminal.
+data Input { bytes: List<u8>, file: io.Stat? }
+
+fn read_input(path: Path?) -> Input {
+  if path is some(named) {
+    return Input { bytes: io.reader(named).read_all(), file: io.stat(named) }
   }
 
-  mechanism = listing.parse(source) catch mistake { return stop(:bad_listing, mistake.message()) }
+  redirected = io.open_stdin() else return Input { bytes: io.read_stdin(), file: none }
+  Input { bytes: redirected.read_all(), file: redirected.stat() }
+}
+
+fn would_overwrite(input: Input, out: Path?) -> Bool {
+  source = input.file else return false
+  path = out else return false
+  io.stat(path) is some(target) and target.is_same_file(source)
+}
+
+fn write_results(mechanism: Mechanism, options: Options) {
   found = rigidity.analyze(mechanism)
-  io.write_stdout(Report.of(mechanism, found).plain_text()) catch e {
-    return stop(:output_lost, "{e}")
+  summary = Report.of(mechanism, found)
+  if options.out is some(out) {
+    plan = Sketch.of(mechanism, found, options.seed)
+    document = sheet.render(summary, Drawing.of(mechanism, found, plan), plan.shades)
+    io.save_or_print(out.path(), add => add(document))
+    if out.path() is none { return }
   }
 
+  io.write_stdout(summary.plain_text())
+}
+
+fn main() -> u8 {
+  claim before io.save_or_print(_, _) { would_overwrite returned false }
+
+  options = cli.read<Options>("linkage") catch e { return cli.report(e) }
+  input = read_input(options.file.path()) catch e { return stop(:bad_arguments, "{e}") }
+  clashes = would_overwrite(input, options.out?.path()) catch e { return stop(:output_lost, "{e}") }
+  if clashes {
+    return stop(:bad_arguments, "--out would overwrite the list of links")
+  }
+
+  mechanism = listing.parse(input.bytes) catch mistake {
+    return stop(:bad_listing, mistake.message())
+  }
+
+  write_results(mechanism, options) catch e { return stop(:output_lost, "{e}") }
   0
 }

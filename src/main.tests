@@ -1,5 +1,5 @@
 // These run the real main on a simulated machine.
-import server/scenarios { CommandResult, run_command }
+import server/scenarios { CommandResult, read_file, run_command }
 import ./samples { listing_of }
 
 fn with_tool(scene: fn()) {
@@ -29,5 +29,45 @@ test "a mistake in the list exits with 1, and a missing file with 2" with scenar
       == CommandResult { exit_code: 1, stderr: "linkage: line 2: there's no link called 'b'\n" }
     expect run_command("plough")
       == CommandResult { exit_code: 2, stderr: "linkage: \"plough\": no such file or folder\n" }
+  })
+}
+
+test "--out saves the sheet and still reports, and --out - prints only the sheet" with scenarios {
+  with_tool(() => {
+    expect run_command("gate --out gate.svg") == run_command("gate")
+    printed = run_command("gate -o -").stdout
+    expect printed.starts_with("<svg ") and printed.ends_with("</svg>\n")
+    expect read_file("gate.svg") == printed
+    expect run_command("gate -o - --seed 2").stdout != printed
+  })
+}
+
+test "every sheet warns of special dimensions" with scenarios {
+  input = listing_of(each("A", "AB BC CA", "AB CD", "AB AB AB", samples.four_bar))
+  with_tool(() => {
+    printed = run_command("- -o -", input: input).stdout
+    expect printed.contains(">Motion counts are exact for pins in general positions.<")
+    expect printed.contains(">Special dimensions, such as parallel bars, may behave differently.<")
+  })
+}
+
+test "the list is never overwritten by its sheet" with scenarios {
+  with_tool(() => {
+    before = read_file("gate")
+    expect run_command("gate -o ./gate") == CommandResult {
+      exit_code: 2,
+      stderr: "linkage: --out would overwrite the list of links\n",
+    }
+
+    expect read_file("gate") == before
+  })
+}
+
+test "a sheet that can't be saved exits with 3" with scenarios {
+  with_tool(() => {
+    expect run_command("gate -o barn/gate.svg") == CommandResult {
+      exit_code: 3,
+      stderr: "linkage: \"barn/gate.svg\": no such file or folder\n",
+    }
   })
 }

@@ -4,10 +4,15 @@ import unicode/wrapping
 import ./mechanism { Mechanism }
 import ./rigidity { Rigidity }
 
-pub const caveat = "Motion counts are exact for pins in general positions. Special dimensions, such as parallel bars or pins in a line, may behave differently."
-const text_columns = 80.0
+pub const caveat: List<Text> = [
+  "Motion counts are exact for pins in general positions.",
+  "Special dimensions, such as parallel bars, may behave differently.",
+]
 
-pub data Finding { heading: Text, detail: Text }
+const text_columns = 78.0
+
+// If a finding is about a cluster, `shaded_like` is one of its links.
+pub data Finding { heading: Text, detail: Text, shaded_like: Size? = none }
 pub data Report { title: Text, verdict: Text, findings: List<Finding> }
 
 pub fn Report.of(mechanism: Mechanism, found: Rigidity) -> Report {
@@ -24,14 +29,14 @@ pub fn Report.of(mechanism: Mechanism, found: Rigidity) -> Report {
 pub fn Report.plain_text(self) -> Text {
   var lines: List<Text> = [@title, @verdict, ""]
   for finding in @findings {
-    lines.push(wrapped("{finding.heading}: {finding.detail}", text_columns - 2.0).join("\n  "))
+    lines.push(wrapped("{finding.heading}: {finding.detail}").join("\n  "))
   }
 
-  "{lines.join("\n")}\n\n{wrapped(caveat, text_columns).join("\n")}\n"
+  "{lines.join("\n")}\n\n{caveat.join("\n")}\n"
 }
 
-fn wrapped(text: Str, columns: F64) -> List<Text> {
-  wrapping.at_spaces(text, columns, word => F64(unicode.display_width(word)))
+fn wrapped(text: Str) -> List<Text> {
+  wrapping.at_spaces(text, text_columns, word => F64(unicode.display_width(word)))
 }
 
 fn verdict_for(motions: Int) -> Text {
@@ -73,6 +78,7 @@ fn clusters(mechanism: Mechanism, found: Rigidity) -> List<Finding> {
     findings.push(Finding {
       heading: "Cluster {index + 1}",
       detail: "{names_of(mechanism, links)} ({state})",
+      shaded_like: links[0],
     })
   }
 

@@ -21,8 +21,8 @@ test "the whole report on a four-bar with a doubled coupler" {
     Surplus bars: bc' (leaving it out frees nothing)
     Or instead: any one of bc
 
-    Motion counts are exact for pins in general positions. Special dimensions, such
-    as parallel bars or pins in a line, may behave differently.
+    Motion counts are exact for pins in general positions.
+    Special dimensions, such as parallel bars, may behave differently.
 
     """
 }

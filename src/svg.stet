@@ -1,6 +1,7 @@
 // Small pieces of SVG. Points have y upward, as everywhere else, and are flipped as they're
 // written.
 import markup
+import unicode
 import vectors { vec2 }
 import ./geometry { Vec }
 
@@ -45,4 +46,18 @@ pub fn hatching(left: Vec, width: F64) -> Html {
   }
 
   "<path d='{path}' stroke-width='1'/>"
+}
+
+// An estimate for Helvetica, on the wide side, since the viewer chooses the font.
+pub fn text_width(text: Str, font_size: F64) -> F64 {
+  font_size * text.char_list().sum(c => ems(c))
+}
+
+fn ems(c: Char) -> F64 {
+  match c {
+    ' ' | ',' | '.' | '\'' | '(' | ')' | '[' | ']' | 'f' | 'i' | 'j' | 'l' | 'r' | 't' | 'I' => 0.34
+    'm' | 'w' | 'M' | 'W' | '@' | '%' => 0.96
+    'a'..='z' | '0'..='9' => 0.58
+    else => 0.74 * F64(unicode.char_width(c))
+  }
 }

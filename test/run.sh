@@ -1,0 +1,24 @@
+#!/bin/sh
+# Runs the built program, $PROGRAM, on real files and pipes.
+set -eu
+
+printf 'title Gate\nlink post: A D\nlink crank: A B\nlink rod: B C\nlink leaf: C D\nfixed post\n' > gate
+cp gate original
+
+"$PROGRAM" gate -o gate.svg > report
+grep -qx 'It can move: 1 motion is left.' report
+cat gate | "$PROGRAM" - -o - | cmp - gate.svg
+"$PROGRAM" - < gate | cmp - report
+
+expect_refusal() {
+  code=0
+  "$PROGRAM" "$@" 2> error || code=$?
+  [ "$code" = 2 ]
+  grep -q 'would overwrite' error
+  cmp gate original
+}
+
+ln -s gate shortcut
+expect_refusal gate -o shortcut
+expect_refusal shortcut -o gate
+expect_refusal - -o gate < gate
