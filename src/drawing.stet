@@ -4,6 +4,7 @@ import markup
 import vectors { vec2 }
 import ./figure { Shape }
 import ./geometry { Vec }
+import ./labels
 import ./mechanism { Mechanism }
 import ./rigidity { Rigidity }
 import ./sketch { Sketch }
@@ -11,14 +12,16 @@ import ./svg { ink, xy }
 
 const surplus_red = "#c1272d"
 const beam_depth = 26.0
+const beam_overhang = 70.0
 
 // `low` and `high` are the corners of a box that holds all of it.
 pub data Drawing { body: Html, low: Vec, high: Vec }
 
 pub fn Drawing.of(mechanism: Mechanism, found: Rigidity, sketch: Sketch) -> Drawing {
   (low, high) = geometry.bounds(sketch.positions)
-  beam_left = vec2(low.x - 70.0, sketch.ground_level())
-  var layers: List<Html> = [fixed_link(mechanism, sketch, beam_left, high.x - low.x + 140.0)]
+  beam_left = vec2(low.x - beam_overhang, sketch.ground_level())
+  beam_width = high.x - low.x + 2.0 * beam_overhang
+  var layers: List<Html> = [fixed_link(mechanism, sketch, beam_left, beam_width)]
 
   // Large plates go underneath, where they hide the least.
   moving =
@@ -33,10 +36,13 @@ pub fn Drawing.of(mechanism: Mechanism, found: Rigidity, sketch: Sketch) -> Draw
     layers.push("<g id='pin-{pin + 1}'>{symbol}</g>\n")
   }
 
+  beam = [0.0, beam_width].map(along => beam_left + vec2(along, -beam_depth / 2.0))
+  names = labels.place(mechanism, sketch, beam)
+  (first, last) = geometry.bounds(beam + sketch.positions + names.flat_map(label => label.ends()))
   Drawing {
-    body: inked(Html.join(layers)),
-    low: beam_left - vec2(0.0, beam_depth + 10.0),
-    high: high + vec2(70.0, 25.0),
+    body: "{inked(Html.join(layers))}{names.map(label => label.svg())}",
+    low: first - vec2(0.0, 24.0),
+    high: last + vec2(0.0, 20.0),
   }
 }
 

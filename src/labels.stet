@@ -1,0 +1,158 @@
+// Letters the drawing. Each name takes whichever of a few places has the least in its way.
+import markup
+import math { tau }
+import vectors { vec2 }
+import ./figure { Form }
+import ./geometry { Vec }
+import ./mechanism { Mechanism }
+import ./sketch { Sketch, lettering_size }
+import ./svg { number }
+
+const pivot_clearance = 16.0
+
+// `axis` is the direction of the writing. `drawback` counts against a place even if it's clear.
+pub data Label { text: Text, center: Vec, axis: Vec, size: F64, is_pin: Bool, drawback: F64 }
+
+// Something that a label should stay `margin` away from.
+data Obstacle { outline: List<Vec>, margin: F64, weight: F64, link: Int? = none }
+
+// There's a label for each link, and then one for each pin.
+pub fn place(mechanism: Mechanism, sketch: Sketch, beam: [Vec]) -> List<Label> {
+  var labels = List<Label>(), obstacles = obstacles_in(mechanism, sketch)
+  for index, link in mechanism.links {
+    shape = sketch.figure.shapes[index]
+    outlines: List<List<Vec>> = if shape.form is :ground {
+      [copy beam]
+    } else {
+      shape.outlines(sketch.positions)
+    }
+
+    labels.push(
+      take_clearest(
+        outlines.flat_map(outline => places_on(outline, link.name)),
+        index,
+        edit obstacles,
+      )
+    )
+  }
+
+  for pin, name in mechanism.pin_names {
+    labels.push(take_clearest(places_around(sketch.positions[pin], name), none, edit obstacles))
+  }
+
+  labels
+}
+
+fn obstacles_in(mechanism: Mechanism, sketch: Sketch) -> List<Obstacle> {
+  var obstacles = List<Obstacle>()
+  for link, shape in sketch.figure.shapes {
+    for outline in shape.outlines(sketch.positions) {
+      obstacles.push(Obstacle { outline, margin: shape.form.margin + 8.0, weight: 1.0, link })
+    }
+  }
+
+  for pin, at in sketch.positions[..mechanism.pin_names.size] {
+    obstacles.push(Obstacle { outline: [at], margin: pivot_clearance, weight: 6.0 })
+    if not mechanism.is_grounded(pin) { continue }
+    obstacles.push(Obstacle {
+      outline: [at, vec2(at.x, sketch.ground_level())],
+      margin: Form.ground.margin + 8.0,
+      weight: 1.0,
+    })
+  }
+
+  obstacles
+}
+
+// The label that's chosen becomes an obstacle to later ones.
+fn take_clearest(places: [Label], own_link: Int?, edit obstacles: List<Obstacle>) -> Label {
+  (low, high) = geometry.bounds(places.flat_map(label => label.ends()))
+  nearby = obstacles.filter(
+    obstacle => (own_link is none or obstacle.link != own_link)
+      and geometry.clearance(obstacle.outline, low.mix(high, 0.5))
+        < obstacle.margin + (high - low).length() / 2.0
+  )
+  best = places.min_by(label => label.drawback + nearby.sum(obstacle => label.overlap(obstacle)))
+    else panic("each name has places to go")
+  obstacles.push(Obstacle { outline: best.ends(), margin: best.size + 3.0, weight: 6.0 })
+  best
+}
+
+fn Label.overlap(self, obstacle: Obstacle) -> F64 {
+  ends = @ends()
+  obstacle.weight * [0.0, 0.17, 0.33, 0.5, 0.67, 0.83, 1.0].sum(along => {
+    max(obstacle.margin - geometry.clearance(obstacle.outline, ends[0].mix(ends[1], along)), 0.0)
+  })
+}
+
+// A link's name goes along a bar or level across a plate, and shrinks if there's no room.
+fn places_on(outline: [Vec], text: Str) -> List<Label> {
+  middle =
+    vec2(outline.sum(corner => corner.x), outline.sum(corner => corner.y)) / F64(outline.size)
+  is_bar = outline.size == 2
+  room = if is_bar {
+    (outline[1] - outline[0]).length() - 2.0 * pivot_clearance
+  } else {
+    2.0 * (Form.plate.margin - geometry.clearance(outline, middle))
+  }
+
+  axis = if is_bar { rightward(outline[1] - outline[0]) } else { vec2(1.0, 0.0) }
+  largest = min(lettering_size, room / svg.text_width(text, 1.0))
+
+  var places = List<Label>()
+  for shrink in [0.0, 0.12, 0.24] {
+    size = largest * (1.0 - shrink)
+    slack = (room - svg.text_width(text, size)) / 2.0
+    for shift in [0.0, 0.25, 0.5, 0.75, 1.0] {
+      for corner in outline {
+        places.push(Label {
+          text,
+          center: middle + (corner - middle).normalize_or_zero() * (shift * slack),
+          axis,
+          size,
+          is_pin: false,
+          drawback: 60.0 * shrink + 4.0 * shift,
+        })
+      }
+    }
+  }
+
+  places
+}
+
+fn rightward(along: Vec) -> Vec {
+  (if along.x < 0.0 { -along } else { along }).normalize_or_zero()
+}
+
+// Above the pin and close to it is best.
+fn places_around(pin: Vec, text: Str) -> List<Label> {
+  half_width = svg.text_width(text, lettering_size) / 2.0
+  var places = List<Label>()
+  for radius in [24.0, 30.0, 38.0] {
+    for step in 0..24 {
+      toward = geometry.direction(tau * F64(step) / 24.0)
+      places.push(Label {
+        text,
+        center: pin + toward * vec2(radius + half_width, radius),
+        axis: vec2(1.0, 0.0),
+        size: lettering_size,
+        is_pin: true,
+        drawback: radius / 2.0 - toward.y,
+      })
+    }
+  }
+
+  places
+}
+
+pub fn Label.ends(self) -> List<Vec> {
+  half = @axis * (svg.text_width(@text, @size) / 2.0)
+  [@center - half, @center + half]
+}
+
+pub fn Label.svg(self) -> Html {
+  placement = "translate({svg.xy(@center)}) rotate({number(-@axis.y.atan2(@axis.x).to_degrees())})"
+  text: Html = "<text transform='{placement}' y='{number(0.35 * @size)}' font-size='{number(@size)}' text-anchor='middle'>{@text}</text>"
+  if not @is_pin { return "{text}\n" }
+  "<g font-weight='bold' stroke='white' stroke-width='3' stroke-linejoin='round' paint-order='stroke'>{text}</g>\n"
+}
