@@ -9,7 +9,7 @@ pub const pedestal_height = 0.42
 const node_spacing = 0.7
 const link_clearance = 0.4
 const narrow_cosine = 0.75  // of about 40 degrees
-const straight_sine = 0.4   // of about 24 degrees
+const straight_sine = 0.57  // of about 35 degrees
 const parallel_sine = 0.2   // of about 12 degrees
 
 // How much each fault counts against a picture.
@@ -18,7 +18,8 @@ table Fault        | weight: F64 {
   side_length      | 4.0
   crowding         | 60.0
   node_near_link   | 150.0
-  crossing         | 2.5
+  crossed_bars     | 3.0
+  crossed_plate    | 5.0
   pin_inside_plate | 5.0
   narrow_angle     | 50.0
   straight_angle   | 20.0
@@ -33,7 +34,7 @@ pub data Part { form: Form, nodes: List<Size>, length: F64 }
 
 pub type Branch {
   pub readonly parts: List<Part>,
-  // How far apart two nodes are along the links.
+  // How far apart two nodes should be, which is mostly their distance along the links.
   pub readonly reach: List<List<F64>>,
   parts_at: List<List<Size>>,
 }
@@ -44,7 +45,14 @@ pub fn Branch.new(node_count: Size, take parts: List<Part>) -> Branch {
     for node in part.nodes { parts_at[node].push(index) }
   }
 
-  reach = List.filled_by(node_count, node => reach_from(node, parts, parts_at))
+  var reach = List.filled_by(node_count, node => reach_from(node, parts, parts_at))
+
+  // Pedestals stand closer than the links could stretch, so that a linkage arches between them.
+  grounded = parts.filter(part => part.form is :ground).map(part => part.nodes[0])
+  for a in grounded {
+    for b in grounded { reach[a][b] = min(reach[a][b], 0.6 + 0.4 * reach[a][b]) }
+  }
+
   Branch { parts, reach, parts_at }
 }
 
@@ -153,7 +161,11 @@ fn Picture.overlap_cost(self, branch: Branch, index: Size) -> F64 {
 
   for other_index, other in @outlines {
     if other_index == index { continue }
-    if geometry.sides_cross(outline, other) { cost += Fault.crossing.weight }
+    if geometry.sides_cross(outline, other) {
+      fault: Fault = if outline.size > 2 or other.size > 2 { :crossed_plate } else { :crossed_bars }
+      cost += fault.weight
+    }
+
     if part.form is :bar and branch.parts[other_index].form is :bar {
       cost += parallel_cost(outline, other)
     }

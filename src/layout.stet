@@ -68,7 +68,8 @@ fn parts_of(figure: Figure, links: [Size], nodes: [Size], edit rng: Rng) -> List
     shape = figure.shapes[link]
     local: List<Size> =
       shape.nodes.map(node => nodes.find(node) else panic("a branch has its links' nodes"))
-    length = 0.9 + 0.45 * rng.float()
+    is_bent = shape.form is :bar and local.size > 2
+    length = if is_bent { 0.75 } else { 0.9 + 0.45 * rng.float() }
     if shape.form is :plate {
       parts.push(Part { form: :plate, nodes: local, length })
     } else {

@@ -40,3 +40,7 @@ test "a seed gives the same picture each time, and another seed gives another" {
 }
 
 test "a frame alone has a layout" { expect positions_for("ABC", 1).size == 3 }
+
+test "a loose link doesn't drift up the sheet" {
+  expect positions_for("A XY", each(1..=3)).all(position => position.y < 300.0)
+}

@@ -23,7 +23,7 @@ pub fn clearest_positions(branch: Branch, edit rng: Rng) -> List<Vec> {
   }
 
   if pictures.size > 1 { pictures.sort_by(picture => total_cost(picture, branch)) }
-  pictures[0].positions
+  resting(pictures[0].positions, 0.0)
 }
 
 fn total_cost(picture: Picture, branch: Branch) -> F64 {
