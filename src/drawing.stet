@@ -7,7 +7,7 @@ import ./geometry { Vec }
 import ./labels
 import ./mechanism { Mechanism }
 import ./rigidity { Rigidity }
-import ./sketch { Sketch }
+import ./sketch { Sketch, pivot_radius }
 import ./svg { ink, xy }
 
 const surplus_red = "#c1272d"
@@ -82,6 +82,8 @@ pub fn link_outline(shape: Shape, positions: [Vec], is_surplus: Bool) -> Html {
   "<path d='{path}' stroke='{surplus_red}' stroke-width='2.5' stroke-dasharray='8 5'/>"
 }
 
-pub fn pivot(at: Vec) -> Html { "{svg.circle(at, 7.5, "white")}{svg.circle(at, 2.0, ink)}" }
+pub fn pivot(at: Vec) -> Html {
+  "{svg.circle(at, pivot_radius, "white")}{svg.circle(at, 2.0, ink)}"
+}
 
 pub fn hole(at: Vec) -> Html { svg.circle(at, 4.5, "white") }

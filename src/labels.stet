@@ -46,19 +46,13 @@ pub fn place(mechanism: Mechanism, sketch: Sketch, beam: [Vec]) -> List<Label> {
 fn obstacles_in(mechanism: Mechanism, sketch: Sketch) -> List<Obstacle> {
   var obstacles = List<Obstacle>()
   for link, shape in sketch.figure.shapes {
-    for outline in shape.outlines(sketch.positions) {
+    for outline in sketch.outlines(link) {
       obstacles.push(Obstacle { outline, margin: shape.form.margin + 8.0, weight: 1.0, link })
     }
   }
 
-  for pin, at in sketch.positions[..mechanism.pin_names.size] {
+  for at in sketch.positions[..mechanism.pin_names.size] {
     obstacles.push(Obstacle { outline: [at], margin: pivot_clearance, weight: 6.0 })
-    if not mechanism.is_grounded(pin) { continue }
-    obstacles.push(Obstacle {
-      outline: [at, vec2(at.x, sketch.ground_level())],
-      margin: Form.ground.margin + 8.0,
-      weight: 1.0,
-    })
   }
 
   obstacles

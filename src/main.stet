@@ -1,13 +1,11 @@
 import cli
 import io
 import system
-import ./drawing { Drawing }
 import ./listing
 import ./mechanism { Mechanism }
 import ./report { Report }
 import ./rigidity
 import ./sheet
-import ./sketch { Sketch }
 
 table Failure   | exit_code: u8 {
   bad_listing   | 1
@@ -52,15 +50,13 @@ fn would_overwrite(input: Input, out: Path?) -> Bool {
 
 fn write_results(mechanism: Mechanism, options: Options) {
   found = rigidity.analyze(mechanism)
-  summary = Report.of(mechanism, found)
   if options.out is some(out) {
-    plan = Sketch.of(mechanism, found, options.seed)
-    document = sheet.render(summary, Drawing.of(mechanism, found, plan), plan.shades)
+    document = sheet.render(mechanism, found, options.seed)
     io.save_or_print(out.path(), add => add(document))
     if out.path() is none { return }
   }
 
-  io.write_stdout(summary.plain_text())
+  io.write_stdout(Report.of(mechanism, found).plain_text())
 }
 
 fn main() -> u8 {

@@ -5,7 +5,10 @@ import vectors { vec2 }
 import unicode/wrapping
 import ./drawing { Drawing }
 import ./figure { Shape }
+import ./mechanism { Mechanism }
 import ./report { Finding, Report }
+import ./rigidity { Rigidity }
+import ./sketch { Sketch }
 import ./svg { number }
 
 const margin = 40.0
@@ -24,7 +27,11 @@ table Style | size: F64 | weight: Str {
 // What's between the margins. It's filled from the top, and `height` is how much has been used.
 type Page { width: F64, height: F64 = 0.0, body: List<Html> = [] }
 
-pub fn render(summary: Report, picture: Drawing, shades: [Color]) -> Text {
+pub fn render(mechanism: Mechanism, found: Rigidity, seed: Int) -> Text {
+  summary = Report.of(mechanism, found)
+  plan = Sketch.of(mechanism, found, seed)
+  picture = Drawing.of(mechanism, found, plan)
+
   var page = Page { width: max(picture.high.x - picture.low.x, min_width) }
   page.add_text(summary.title, :title)
   page.add_text(summary.verdict, :verdict)
@@ -32,7 +39,8 @@ pub fn render(summary: Report, picture: Drawing, shades: [Color]) -> Text {
   page.add_drawing(picture)
   page.add_key()
   page.add_rule()
-  for finding in summary.findings { page.add_finding(finding, shades) }
+  for finding in summary.findings { page.add_finding(finding, plan.shades) }
+  if plan.overlaps(mechanism) is some(finding) { page.add_finding(finding, plan.shades) }
   page.add_rule()
   for sentence in report.caveat { page.add_text(sentence, :note) }
   page.add_text(
