@@ -64,7 +64,10 @@ fn free_point_near(target: Point, placed: [Point], shake: Int, edit rng: Rng) ->
     }
 
     if fits_among(placed, point) { return point }
-    reach += 1
+
+    // A row of pixels holds only two pins, so hundreds of pedestals need a reach that grows
+    // quickly.
+    reach += 1 + reach / 4
   }
 }
 
@@ -114,9 +117,10 @@ pub fn motions_at(mechanism: Mechanism, points: [Point]) -> Int {
 
 fn residue(number: Int) -> u32 { u32(number.floor_mod(prime)) }
 
-// Gaussian elimination. Each row that's kept is filed by its first column that isn't zero.
+// Gaussian elimination. Each row that's kept is filed by its last column that isn't zero. Links are
+// tied back to earlier pins, so that leaves far less to eliminate than the first would.
 fn add_if_independent(edit rows_by_lead: Map<Int, List<u32>>, take row: List<u32>) {
-  for lead in 0..row.size {
+  for lead in reverse 0..row.size {
     factor = Int(row[lead])
     if factor == 0 { continue }
     pivot = rows_by_lead.get(lead) else {
@@ -125,7 +129,7 @@ fn add_if_independent(edit rows_by_lead: Map<Int, List<u32>>, take row: List<u32
     }
 
     scale = Int(pivot[lead])
-    for column in lead..row.size {
+    for column in 0..=lead {
       row[column] = residue(scale * row[column] - factor * pivot[column])
     }
   }

@@ -1,0 +1,68 @@
+#!/usr/bin/env python3
+"""Reads the built program's sheets with a real XML parser, up to a thousand links or so."""
+import itertools
+import math
+import os
+import random
+import subprocess
+import xml.etree.ElementTree as ElementTree
+
+
+def sketch(links):
+    """Returns a sheet's lines of text, its links' fills and its pins. The first link is fixed."""
+    listing = "".join(f"link {name}: {' '.join(map(str, pins))}\n" for name, pins in links.items())
+    listing += f"title {next(iter(links))}\nfixed {next(iter(links))}\n"
+    svg = subprocess.check_output([os.environ["PROGRAM"], "-", "-o", "-"], input=listing.encode())
+    assert b"nan" not in svg.lower() and b"inf" not in svg.lower()
+
+    root = ElementTree.fromstring(svg)
+    groups = {group.get("id"): group for group in root.findall(".//*[@id]")}
+    texts = [text.text for text in root.findall(".//{*}text")]
+    fills = [groups[f"link-{number + 1}"].get("fill") for number in range(len(links))]
+    circles = [group[0] for name, group in groups.items() if name.startswith("pin-")]
+    pins = [(int(circle.get("cx")), int(circle.get("cy"))) for circle in circles]
+
+    pin_names = {str(pin) for held in links.values() for pin in held}
+    assert len(pins) == len(pin_names)
+    assert pin_names | set(map(str, links)) <= set(texts)
+    assert all(math.dist(a, b) >= 40 for a, b in itertools.combinations(pins, 2))
+    return texts, fills, pins
+
+
+def names_that_look_like_markup():
+    sketch({"</title><script>": ["<&>", "]]>"], "Träger \"1\" 'a'": ["<&>", "軸"]})
+
+
+def no_three_pins_in_line():
+    rng = random.Random(1)
+    for _ in range(15):
+        links = {link: rng.sample(range(9), rng.choice([1, 2, 2, 3])) for link in range(8)}
+        _, _, pins = sketch(links)
+        for (ax, ay), (bx, by), (cx, cy) in itertools.combinations(pins, 3):
+            assert (bx - ax) * (cy - ay) != (by - ay) * (cx - ax)
+
+
+def planter_with_many_rows(rows=300):
+    links = {"toolbar": range(2 * rows)}
+    for row in range(rows):
+        links[f"upper {row}"] = [2 * row, f"a{row}"]
+        links[f"lower {row}"] = [2 * row + 1, f"b{row}"]
+        links[f"opener {row}"] = [f"a{row}", f"b{row}", f"tip{row}"]
+
+    texts, fills, _ = sketch(links)
+    assert f"It can move: {rows} motions are left." in texts
+    assert len(set(fills)) == len(links)
+
+
+def boom_with_every_bay_cross_braced(bays=200):
+    bay = [(0, 2), (1, 3), (2, 3), (0, 3), (1, 2)]
+    bars = [[0], [0, 1]] + [[2 * at + a, 2 * at + b] for at in range(bays) for a, b in bay]
+    texts, fills, _ = sketch(dict(enumerate(bars)))
+    assert any(text.endswith(f"+ {bays} redundant = 1") for text in texts)
+    assert len(set(fills[1:])) == 1 and fills[0] != fills[1]
+
+
+names_that_look_like_markup()
+no_three_pins_in_line()
+planter_with_many_rows()
+boom_with_every_bay_cross_braced()
