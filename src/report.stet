@@ -101,9 +101,10 @@ fn surplus(mechanism: Mechanism, found: Rigidity) -> List<Finding> {
   var findings: List<Finding> = [Finding { heading: "Surplus bars", detail }]
   others = found.dispensable.filter(link => not found.surplus.has(link))
   if not others.is_empty() {
+    advice = if others.size == 1 { "leave out" } else { "leave out just one of" }
     findings.push(Finding {
       heading: "Or instead",
-      detail: "any one of {names_of(mechanism, others)}",
+      detail: "{advice} {names_of(mechanism, others)}",
     })
   }
 

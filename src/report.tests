@@ -19,7 +19,7 @@ test "the whole report on a four-bar with a doubled coupler" {
     Motions: 3 x (5 - 1) - 2 x 6 + 1 redundant = 1
     Cluster 1: bc, bc' (moving as one piece)
     Surplus bars: bc' (leaving it out frees nothing)
-    Or instead: any one of bc
+    Or instead: leave out bc
 
     Motion counts are exact for pins in general positions.
     Special dimensions, such as parallel bars, may behave differently.
@@ -50,4 +50,8 @@ test "unshared pins and loose links are pointed out" {
   expect details("A AB CD DC", "Loose")
     == ["cd, dc (not connected to the frame, which accounts for 3 motions)"]
   expect details(samples.four_bar, each("Unshared pins", "Loose")).is_empty()
+}
+
+test "the other choices of a bar to leave out are listed" {
+  expect details("AB BC CD DA AC BD", "Or instead") == ["leave out just one of bc, cd, da, ac"]
 }

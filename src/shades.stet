@@ -55,4 +55,4 @@ fn unlike(taken: [Color], edit rng: Rng) -> Color {
   }) else panic("there are 64 candidates")
 }
 
-fn light(edit rng: Rng) -> u8 { u8(rng.between(120, 245)) }
+fn light(edit rng: Rng) -> u8 { u8(rng.between(135, 250)) }
