@@ -65,6 +65,9 @@ fn Page.add_text(edit self, text: Str, style: Style, left: F64 = 0.0) {
   for line in wrapping.at_spaces(text, @width - left, word => svg.text_width(word, style.size)) {
     @body.push(text_line(line, style, left, @height))
     @height += style.size * line_spacing
+
+    // A word that's too long to wrap widens the page.
+    @width = max(@width, left + svg.text_width(line, style.size))
   }
 }
 
