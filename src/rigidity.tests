@@ -32,7 +32,8 @@ test "an overbraced part doesn't hide a motion elsewhere" {
 }
 
 test "two joints on one pin don't brace each other" {
-  // Two sides of a triangle hang from the frame's pin A. On two separate pins they'd be locked.
+  // If P's two joints were in different places, these three links would be a locked triangle.
+  expect motions_of("PQ P PQ") == 1
   expect motions_of("A ABC AB AC") == 1
 }
 
