@@ -20,3 +20,20 @@
    that has more motions than were counted.
 6. Every sheet warns me that special dimensions, such as parallel bars, may behave differently.
 7. My list of links is never overwritten by its sketch.
+
+## Other rules
+- Names are case-sensitive. A link's name may have spaces but no colon. Pins are separated by spaces
+  or commas.
+- A comment is a line that begins with `#`, or the rest of a line after a `#` that stands alone. So
+  `title Harrow #2` is whole. A pin's name can't begin with `#`.
+- A link with no pins, a pin twice on one link, two links with one name, and a character that can't
+  be printed are all refused.
+- A pin on only one link is allowed, as for a tool's tip. It's drawn as a small hole, and reported in
+  case it's a slip.
+- The surplus never includes all the links on a shared pin.
+- The fixed link is drawn as a hatched beam, with a pedestal under each of its pins. Its shade is gray.
+- A link with one pin is drawn with a free end. A bar that another link would hide is drawn bent, and
+  such a plate gets an extra corner.
+- Shades never repeat, but beyond about forty pieces some look alike, so clusters are also listed by
+  name.
+- The same list and seed always give the same sheet.
