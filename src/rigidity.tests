@@ -1,4 +1,5 @@
-import ./samples { pinned, random_mechanism }
+import random
+import ./samples { large_mechanism, pinned, random_mechanism }
 import ./velocity_model as model
 
 fn motions_of(words: Str) -> Int { analyze(pinned(words)).motions }
@@ -95,7 +96,13 @@ fn model_motions_without(mechanism: Mechanism, left_out: [Size]) -> Int {
   model.motions(mechanism.links.filter(link => not names.has(link.name)))
 }
 
-test "leaving out one dispensable link, or any run of the surplus ones, changes no motion" {
+fn subsets_of(links: [Size]) -> List<List<Size>> {
+  var subsets: List<List<Size>> = [[]]
+  for link in links { subsets += subsets.map(subset => subset + [link]) }
+  subsets
+}
+
+test "leaving out one dispensable link, or any choice of the surplus ones, changes no motion" {
   mechanism = random_mechanism(each(0..500))
   found = analyze(mechanism)
   expect not found.dispensable.has(mechanism.fixed)
@@ -103,10 +110,8 @@ test "leaving out one dispensable link, or any run of the surplus ones, changes 
     expect model_motions_without(mechanism, [link]) == found.motions
   }
 
-  for end in 0..=found.surplus.size {
-    for start in 0..end {
-      expect model_motions_without(mechanism, found.surplus[start..end]) == found.motions
-    }
+  for left_out in subsets_of(found.surplus) {
+    expect model_motions_without(mechanism, left_out) == found.motions
   }
 }
 
@@ -120,4 +125,36 @@ test "once the surplus is left out, each link that remains holds a motion or car
     expect shared.any(links => links.all(other => left_out.has(other)))
       or model_motions_without(mechanism, left_out) != found.motions
   }
+}
+
+test "a large mechanism's motions, redundant constraints and pieces match the velocity equations" {
+  mechanism = large_mechanism(each(0..100))
+  found = analyze(mechanism)
+  expect found.motions == model.motions(mechanism.links)
+  expect found.redundant_constraints == model.redundant_constraints(mechanism.links)
+
+  velocities = model.random_motion(mechanism.links)
+  links: List<Size> = List.filled_by(mechanism.links.size, link => link)
+  expect found.pieces.sorted() == links.group_by(link => copy velocities[link]).values().sorted()
+}
+
+test "a large mechanism can lose all of its surplus, a random part of it, or one dispensable link" {
+  seed = each(0..40)
+  mechanism = large_mechanism(seed)
+  found = analyze(mechanism)
+  var rng = random.new(seed)
+  for left_out in [
+    found.surplus,
+    rng.sample(found.surplus, found.surplus.size / 2),
+    rng.sample(found.dispensable, min(found.dispensable.size, 1)),
+  ] {
+    expect model_motions_without(mechanism, left_out) == found.motions
+  }
+}
+
+test "the large samples have several clusters and some surplus, and aren't all locked or all loose" {
+  results = List.filled_by(40, seed => analyze(large_mechanism(seed)))
+  expect results.count(found => found.clusters().size >= 3) >= 10
+  expect results.count(found => found.surplus.size >= 4 and found.motions > 0) >= 10
+  expect results.count(found => found.pieces.any(piece => piece.size >= 30)) >= 5
 }

@@ -37,3 +37,20 @@ pub fn random_mechanism(seed: Int) -> Mechanism {
 
   Mechanism { ..pinned(words.join(" ")), fixed: rng.below(words.size) }
 }
+
+// Dozens of links, close to the number that would lock them all. Most join pins that are near in
+// number, so that there are several clusters, and a few reach far, so that pebbles have to as well.
+pub fn large_mechanism(seed: Int) -> Mechanism {
+  var rng = random.new(seed), text = ""
+  (pin_count, span) = (rng.between(16, 40), rng.between(4, 9))
+  pins = List.filled_by(pin_count, pin => "p{pin}")
+  link_count = rng.between(pin_count, 2 * pin_count)
+  for link in 0..link_count {
+    first = rng.below(pin_count - span + 1)
+    nearby = if rng.chance(0.15) { pins[..] } else { pins[first..first + span] }
+    size = if rng.chance(0.8) { 2 } else { [1, 3, 3, 3, 4, 6][rng.below(6)] }
+    text += "link l{link}: {rng.sample(nearby, min(size, span)).join(" ")}\n"
+  }
+
+  listing.parse(text + "fixed l{rng.below(link_count)}\n")
+}

@@ -15,11 +15,28 @@ pub fn motions(links: [Link], welds: List<(Int, Int)> = []) -> Int {
     }
   }
 
-  3 * links.size - rank(equations) - 3
+  3 * links.size - pivots(equations).size - 3
 }
 
 pub fn redundant_constraints(links: [Link]) -> Int {
-  joint_equations(links).size - rank(joint_equations(links))
+  joint_equations(links).size - pivots(joint_equations(links)).size
+}
+
+// Each link's velocity and spin in one random motion. Two links that can move relative to one
+// another get the same only by a chance of one in a billion.
+pub fn random_motion(links: [Link]) -> List<List<Int>> {
+  var rng = random.new(-1)
+  var unknowns = List.filled_by(3 * links.size, _ => rng.below(prime))
+  for (column, row) in reverse pivots(joint_equations(links)) {
+    unknowns[column] = 0
+    rest = List.filled_by(row.size, at => row[at] * unknowns[at] % prime).sum() % prime
+
+    // Scaling all the others by the pivot saves dividing by it.
+    for edit unknown in unknowns { unknown = unknown * row[column] % prime }
+    unknowns[column] = (-rest).floor_mod(prime)
+  }
+
+  List.filled_by(links.size, link => copy unknowns[3 * link..3 * link + 3])
 }
 
 fn joint_equations(links: [Link]) -> List<List<Int>> {
@@ -48,11 +65,12 @@ fn equation(links: [Link], terms: [(Int, Int)]) -> List<Int> {
   row
 }
 
-fn rank(take rows: List<List<Int>>) -> Int {
-  var found = 0
+// Independent rows that have the same solutions, each with a column that's zero in all later ones.
+fn pivots(take rows: List<List<Int>>) -> List<(Int, List<Int>)> {
+  var found = List<(Int, List<Int>)>()
   while rows.pop() is some(pivot) {
     column = pivot.find_where(factor => factor != 0) else continue
-    found += 1
+    found.push((column, pivot))
     for edit row in rows {
       factor = row[column]
       if factor == 0 { continue }
