@@ -2,7 +2,6 @@
 // this is decided without rounding, about the very positions that are drawn.
 import random { Rng }
 import ./mechanism { Mechanism }
-import ./skeleton
 
 const min_gap = 40
 const prime = 2_147_483_647
@@ -92,27 +91,33 @@ fn fits_among(placed: [Point], point: Point) -> Bool {
   true
 }
 
-// The ways that the mechanism can start to move from just this pose, by the rank of its rigidity
-// matrix. Like a special pose, working modulo a prime can only add motions. So a pose that has the
-// general count here has it in exact arithmetic too.
+// The ways that the mechanism can start to move from just this pose, by the rank of its velocity
+// equations. Like a special pose, working modulo a prime can only add motions. So a pose that has
+// the general count here has it in exact arithmetic too.
+//
+// This checks the pebble game, so it mustn't share the skeleton's way of making a link rigid.
 pub fn motions_at(mechanism: Mechanism, points: [Point]) -> Int {
-  columns = 2 * mechanism.pin_names.size
-  var rows_by_lead = Map<Int, List<u32>>()
+  // The unknowns are the two parts of each pin's velocity, and then the spin of one link at a time.
+  spin = 2 * mechanism.pin_names.size
+  var rows_by_lead = Map<Int, List<u32>>(), free_spins = 0
   for link in mechanism.links {
-    for (a, b) in skeleton.distances_in(link.pins) {
-      var row = List.filled(columns, u32(0))
-      for (near, far) in [(a, b), (b, a)] {
-        row[2 * near] = residue(points[near].x - points[far].x)
-        row[2 * near + 1] = residue(points[near].y - points[far].y)
+    first = link.pins[0]
+    for pin in link.pins[1..] {
+      // This pin moves with the first, plus the spin times the arm between them, turned square.
+      for axis, lever in [points[first].y - points[pin].y, points[pin].x - points[first].x] {
+        var row = List.filled(spin + 1, u32(0))
+        row[2 * pin + axis] = residue(-1)
+        row[2 * first + axis] = 1
+        row[spin] = residue(lever)
+        add_if_independent(edit rows_by_lead, row)
       }
-
-      add_if_independent(edit rows_by_lead, row)
     }
+
+    // At most one row still has the spin in it, and that only says what the spin is.
+    if rows_by_lead.swap_remove(spin) is none { free_spins += 1 }
   }
 
-  // A link with one pin can spin without moving any pin.
-  spins = mechanism.links.count(link => link.pins.size == 1)
-  columns - rows_by_lead.size + spins - 3
+  2 * mechanism.pin_names.size - rows_by_lead.size + free_spins - 3
 }
 
 fn residue(number: Int) -> u32 { u32(number.floor_mod(prime)) }

@@ -1,5 +1,6 @@
 import ./rigidity
 import ./samples { pinned, random_mechanism }
+import ./velocity_model as model
 
 fn points_at(pairs: [(Int, Int)]) -> List<Point> { pairs.map(((x, y)) => Point { x, y }) }
 
@@ -31,4 +32,13 @@ test "a pose is found even if all the pins start in one place, or in one line" {
   var rng = random.new(1)
   expect choose(mechanism, rigidity.analyze(mechanism).motions, wanted, edit rng).size
     == wanted.size
+}
+
+test "a pose's motions match the model's, even with pins in line or on top of each other" {
+  seed = each(0..500)
+  mechanism = random_mechanism(seed)
+  var rng = random.new(seed)
+  grid = each(2, 4)
+  places = List.filled_by(mechanism.pin_names.size, _ => (rng.below(grid), rng.below(grid)))
+  expect motions_at(mechanism, points_at(places)) == model.motions_at(mechanism.links, places)
 }

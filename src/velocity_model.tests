@@ -18,6 +18,11 @@ pub fn motions(links: [Link], welds: List<(Int, Int)> = []) -> Int {
   3 * links.size - pivots(equations).size - 3
 }
 
+// The motions from just one pose, which may be special. `places` has an x and a y for each pin.
+pub fn motions_at(links: [Link], places: [(Int, Int)]) -> Int {
+  3 * links.size - pivots(equations_at(links, pin => places[pin])).size - 3
+}
+
 pub fn redundant_constraints(links: [Link]) -> Int {
   joint_equations(links).size - pivots(joint_equations(links)).size
 }
@@ -40,12 +45,18 @@ pub fn random_motion(links: [Link]) -> List<List<Int>> {
 }
 
 fn joint_equations(links: [Link]) -> List<List<Int>> {
+  equations_at(links, pin => {
+    var rng = random.new(pin)
+    (rng.below(prime), rng.below(prime))
+  })
+}
+
+fn equations_at(links: [Link], place_of: fn(Size) -> (Int, Int)) -> List<List<Int>> {
   var equations = List<List<Int>>()
   for b, link in links {
     for pin in link.pins {
       a = links[..b].find_where(earlier => earlier.pins.has(pin)) else continue
-      var rng = random.new(pin)
-      (x, y) = (rng.below(prime), rng.below(prime))
+      (x, y) = place_of(pin)
       equations.push(equation(links, [(3 * a, 1), (3 * a + 2, -y), (3 * b, -1), (3 * b + 2, y)]))
       equations.push(equation(links, [
         (3 * a + 1, 1),
