@@ -28,8 +28,11 @@ table Style | size: F64 | weight: Str {
 type Page { width: F64, height: F64 = 0.0, body: List<Html> = [] }
 
 pub fn render(mechanism: Mechanism, found: Rigidity, seed: Int) -> Text {
+  compose(mechanism, found, Sketch.of(mechanism, found, seed))
+}
+
+fn compose(mechanism: Mechanism, found: Rigidity, plan: Sketch) -> Text {
   summary = Report.of(mechanism, found)
-  plan = Sketch.of(mechanism, found, seed)
   picture = Drawing.of(mechanism, found, plan)
 
   var page = Page { width: max(picture.high.x - picture.low.x, min_width) }

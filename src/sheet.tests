@@ -1,3 +1,13 @@
+import math { tau }
+import random
+import ./figure { Figure }
+import ./pose { Point }
+import ./samples { large_mechanism, pinned, random_mechanism }
+import ./sheet_reader { Reading, read_sheet }
+import ./velocity_model as model
+import ./layout
+import ./shades
+
 test "text wraps at its spaces, and a word that can't wrap isn't cut off" {
   var page = Page { width: 200.0 }
   page.add_text("tine ".repeat(30), :body)
@@ -5,4 +15,122 @@ test "text wraps at its spaces, and a word that can't wrap isn't cut off" {
 
   page.add_text("軸".repeat(30), :body)
   expect page.width >= 30.0 * Style.body.size
+}
+
+// A sheet whose pins are thrown down at random. That's much quicker than the real layout, and it
+// has the sharp bends, tall pedestals and overlaps that the real one only has in a crowd.
+fn scattered_sheet(mechanism: Mechanism, seed: Int) -> Text {
+  found = rigidity.analyze(mechanism)
+  figure = Figure.of(mechanism)
+  var rng = random.new(seed)
+  side = rng.between(150, 700)
+  wanted = List.filled_by(figure.node_count, _ => Point { x: rng.below(side), y: rng.below(side) })
+  compose(mechanism, found, Sketch {
+    figure,
+    positions: pose.choose(mechanism, found.motions, wanted, edit rng).map(layout.position_of),
+    shades: shades.of_links(found.pieces, mechanism.links.size),
+  })
+}
+
+fn expect_true_sheet(mechanism: Mechanism, document: Str) {
+  sheet = read_sheet(document)
+  expect sheet.links.size == mechanism.links.size and sheet.pins.size == mechanism.pin_names.size
+  expect_true_shades(mechanism, sheet)
+  expect_links_on_their_pins(mechanism, sheet)
+  expect_ground_symbols(mechanism, sheet)
+  expect_general_pose(mechanism, sheet)
+  expect document.contains(">Special dimensions, such as parallel bars, may behave differently.<")
+}
+
+fn expect_true_shades(mechanism: Mechanism, sheet: Reading) {
+  velocities = model.random_motion(mechanism.links)
+  var names_by_fill = Map<Text, List<Text>>()
+  for a, link in mechanism.links {
+    names_by_fill.get_or_insert(sheet.links[a].fill, []).push(link.name)
+    for b in 0..a {
+      expect (sheet.links[a].fill == sheet.links[b].fill) == (velocities[a] == velocities[b])
+    }
+  }
+
+  // Each shade that's shared has one row, with a swatch and the names of just those links.
+  var expected = List<(Text, Text)>()
+  for fill, names in names_by_fill {
+    if names.size < 2 { continue }
+    is_still = fill == sheet.links[mechanism.fixed].fill
+    state = if is_still { "locked to the frame" } else { "moving as one piece" }
+    expected.push((fill, "{names.join(", ")} ({state})"))
+  }
+
+  expect sheet.rows.filter_map(row => (try row.swatch, row.detail)).sorted() == expected.sorted()
+}
+
+fn expect_links_on_their_pins(mechanism: Mechanism, sheet: Reading) {
+  for pin, drawn in sheet.pins {
+    expect drawn.is_pivot == (mechanism.links.count(link => link.pins.has(pin)) > 1)
+  }
+
+  for index, link in mechanism.links {
+    drawn = sheet.links[index]
+    expect drawn.covers(sheet.labels[link.name])
+    if index == mechanism.fixed { continue }
+    for pin in link.pins.map(pin => sheet.pins[pin]) {
+      for step in 0..8 {
+        expect drawn.covers(pin.center + vec2(pin.radius, 0.0).rotate(turned(F64(step) / 8.0)))
+      }
+    }
+  }
+}
+
+fn turned(turns: F64) -> sheet_reader.Spot { vec2((tau * turns).cos(), (tau * turns).sin()) }
+
+// A hatched beam is below all the pins, and carries a triangle up to each fixed pin and no other.
+fn expect_ground_symbols(mechanism: Mechanism, sheet: Reading) {
+  paths = sheet.links[mechanism.fixed].paths
+  [[[left, right, _, bottom]], hatching] = paths[paths.size - 2..] else panic("there's no beam")
+  expect sheet.pins.all(pin => pin.center.y + pin.radius < left.y)
+  expect hatching.size >= 10
+  expect hatching.all(stroke => stroke[0].y == bottom.y and stroke[1].y > bottom.y)
+
+  tips = paths[..paths.size - 2].map(pedestal => {
+    [[tip, a, b]] = pedestal else panic("a pedestal is a triangle")
+    expect a.y == left.y and b.y == left.y and left.x < a.x < tip.x < b.x < right.x
+    tip
+  })
+
+  expect tips == mechanism.links[mechanism.fixed].pins.map(pin => sheet.pins[pin].center)
+}
+
+fn expect_general_pose(mechanism: Mechanism, sheet: Reading) {
+  centers = sheet.pins.map(pin => pin.center)
+  for k, c in centers {
+    for j, b in centers[..k] {
+      expect (c - b).length() >= 40.0
+      expect centers[..j].all(a => (b - a).cross(c - a) != 0.0)
+    }
+  }
+
+  places = centers.map(center => (whole(center.x), whole(center.y)))
+  expect model.motions_at(mechanism.links, places) == model.motions(mechanism.links)
+}
+
+fn whole(pixels: F64) -> Int {
+  expect pixels == pixels.round()
+  pixels.to_int() else panic("a position is finite")
+}
+
+test "a sheet shows the model's pieces, each link on its pins, and the ground under the fixed ones" {
+  seed = each(0..300)
+  mechanism = random_mechanism(seed)
+  expect_true_sheet(mechanism, scattered_sheet(mechanism, seed))
+}
+
+test "so does a large mechanism's sheet, which has more shades than the palette" {
+  seed = each(0..6)
+  mechanism = large_mechanism(seed)
+  expect_true_sheet(mechanism, scattered_sheet(mechanism, seed))
+}
+
+test "so does a sheet with the real layout" {
+  mechanism = each(pinned("AD AB BC BE CE CD"), random_mechanism(each(0..8)))
+  expect_true_sheet(mechanism, render(mechanism, rigidity.analyze(mechanism), 1))
 }

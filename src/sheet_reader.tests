@@ -1,0 +1,124 @@
+// Reads a sheet back as a viewer would show it. It shares no code with the drawing, and keeps SVG's
+// own coordinates, with y downward.
+import vectors { Vec2, vec2 }
+
+pub type Spot = Vec2<F64>
+
+// Each stroke of a path is a list of corners, with arcs cut into short sides.
+pub data DrawnLink { fill: Text, paths: List<List<List<Spot>>>, is_dashed: Bool }
+pub data DrawnPin { center: Spot, radius: F64, is_pivot: Bool }
+pub data Row { heading: Text, swatch: Text? = none, detail: Text = "" }
+
+pub data Reading {
+  links: Map<Int, DrawnLink> = Map(),
+  pins: List<DrawnPin> = [],
+  labels: Map<Text, Spot> = Map(),
+  rows: List<Row> = [],
+}
+
+pub fn read_sheet(document: Str) -> Reading {
+  var reading = Reading {}
+  for line in document.lines() {
+    if between(line, "<g id='link-", "'")?.to_int() is some(number) {
+      expect not reading.links.has(number - 1)
+      reading.links[number - 1] = DrawnLink {
+        fill: attribute(line, "fill"),
+        paths: line.split_text("<path").list()[1..].map(path => strokes_of(attribute(path, "d"))),
+        is_dashed: line.contains("stroke-dasharray"),
+      }
+    } else if line.starts_with("<g id='pin-{reading.pins.size + 1}'") {
+      reading.pins.push(DrawnPin {
+        center: vec2(float(attribute(line, "cx")), float(attribute(line, "cy"))),
+        radius: float(attribute(line, "r")),
+        is_pivot: line.count("<circle") == 2,
+      })
+    } else if between(line, "<text transform='translate(", ")") is some(place) {
+      [x, y] = place.words().map(float) else panic("a label has an x and a y")
+      reading.labels[content(line)] = vec2(x, y)
+    } else if line.contains("font-size='14' font-weight='bold'") {
+      reading.rows.push(Row { heading: content(line) })
+    } else if line.starts_with("<rect x=") {
+      reading.rows[reading.rows.size - 1].swatch = attribute(line, "fill")
+    } else if line.contains("font-size='14' font-weight='normal'") {
+      edit row = reading.rows[reading.rows.size - 1]
+      row.detail = "{row.detail} {content(line)}".trim()
+    }
+  }
+
+  reading
+}
+
+pub fn Reading.detail(self, heading: Str) -> Text? {
+  @rows.first_where(row => row.heading == heading)?.detail
+}
+
+fn between(text: Str, start: Str, end: Str) -> Text? {
+  (_, rest) = text.cut_text(start)
+  (try rest).cut_text(end).0
+}
+
+fn attribute(element: Str, name: Str) -> Text {
+  between(element, " {name}='", "'") else panic("an attribute is missing")
+}
+
+fn content(line: Str) -> Text {
+  (line.cut_text("</text>").0.cut_last('>').1 else "").replace("&#39;", "'")
+}
+
+fn float(text: Str) -> F64 { text.to_float() else panic("expected a number") }
+
+fn strokes_of(path: Str) -> List<List<Spot>> {
+  var spaced: Text = path, strokes = List<List<Spot>>(), here = vec2(0.0, 0.0)
+  for letter in "MLAlhvZ".chars { spaced = spaced.replace("{letter}", ";{letter} ") }
+  for step in spaced.split(';').list()[1..] {
+    if step[0] == 'M' { strokes.push([]) }
+    edit stroke = strokes[strokes.size - 1]
+    match (step[0], step[1..].words().map(float)) {
+      ('M' | 'L', [x, y]) => stroke.push(vec2(x, y))
+      ('l', [x, y]) => stroke.push(here + vec2(x, y))
+      ('h', [x]) => stroke.push(here + vec2(x, 0.0))
+      ('v', [y]) => stroke.push(here + vec2(0.0, y))
+      ('A', [radius, _, _, large, sweep, x, y]) if large == 0.0 =>
+        stroke += short_arc(here, vec2(x, y), radius, if sweep == 0.0 { 1.0 } else { -1.0 })
+      ('Z', []) => {}
+      else => panic("an unknown step in a path")
+    }
+
+    here = stroke[stroke.size - 1]
+  }
+
+  strokes
+}
+
+// The corners after `from`. It halves the arc until it's nearly straight.
+fn short_arc(from: Spot, to: Spot, radius: F64, side: F64) -> List<Spot> {
+  chord = to - from
+  if chord.length() < 6.0 { return [to] }
+  bulge = radius - max(radius * radius - chord.length_squared() / 4.0, 0.0).sqrt()
+  middle = from.mix(to, 0.5) + chord.normalize_or_zero().perpendicular() * (side * bulge)
+  short_arc(from, middle, radius, side) + short_arc(middle, to, radius, side)
+}
+
+fn sides_of(corners: [Spot]) -> List<(Spot, Spot)> {
+  List.filled_by(corners.size, at => (corners[at], corners[(at + 1) % corners.size]))
+}
+
+// Whether the spot is filled, by SVG's nonzero rule.
+pub fn DrawnLink.covers(self, spot: Spot) -> Bool {
+  @paths.any(strokes => {
+    winding = strokes.flat_map(sides_of).sum(((a, b)) => {
+      turn = (b - a).cross(spot - a)
+      Int(a.y <= spot.y < b.y and turn > 0.0) - Int(b.y <= spot.y < a.y and turn < 0.0)
+    })
+    winding != 0
+  })
+}
+
+// How far the spot is from any of the link's ink.
+pub fn DrawnLink.distance_to(self, spot: Spot) -> F64 {
+  if @covers(spot) { return 0.0 }
+  @paths.flat_map(strokes => strokes.flat_map(sides_of)).map(((a, b)) => {
+    along = (spot - a).dot(b - a) / max((b - a).length_squared(), 1e-9)
+    (spot - a.mix(b, along.clamp(0.0, 1.0))).length()
+  }).min() else F64.infinity()
+}
