@@ -7,7 +7,7 @@ import ./geometry { Vec }
 import ./labels
 import ./mechanism { Mechanism }
 import ./rigidity { Rigidity }
-import ./sketch { Sketch, pivot_radius }
+import ./sketch { Sketch, hole_radius, outline_width, pedestal_under, pivot_radius }
 import ./svg { ink, xy }
 
 const surplus_red = "#c1272d"
@@ -49,7 +49,7 @@ pub fn Drawing.of(mechanism: Mechanism, found: Rigidity, sketch: Sketch) -> Draw
 
 // Gives symbols their outlines.
 pub fn inked(symbols: Html) -> Html {
-  "<g stroke='{ink}' stroke-width='1.6' stroke-linejoin='round'>\n{symbols}</g>\n"
+  "<g stroke='{ink}' stroke-width='{outline_width}' stroke-linejoin='round'>\n{symbols}</g>\n"
 }
 
 fn shaded(link: Size, shade: Color, shape: Html) -> Html {
@@ -65,8 +65,7 @@ fn fixed_link(mechanism: Mechanism, sketch: Sketch, left: Vec, width: F64) -> Ht
 }
 
 pub fn pedestal(pin: Vec, level: F64) -> Html {
-  half_width = min((pin.y - level) * 0.6, 26.0)
-  "<path d='M{xy(pin)}L{xy(vec2(pin.x - half_width, level))}L{xy(vec2(pin.x + half_width, level))}Z'/>"
+  "<path d='M{pedestal_under(pin, level).map(xy).join("L")}Z'/>"
 }
 
 pub fn link_outline(shape: Shape, positions: [Vec], is_surplus: Bool) -> Html {
@@ -86,4 +85,4 @@ pub fn pivot(at: Vec) -> Html {
   "{svg.circle(at, pivot_radius, "white")}{svg.circle(at, 2.0, ink)}"
 }
 
-pub fn hole(at: Vec) -> Html { svg.circle(at, 4.5, "white") }
+pub fn hole(at: Vec) -> Html { svg.circle(at, hole_radius, "white") }

@@ -39,6 +39,7 @@ fn expect_true_sheet(mechanism: Mechanism, document: Str) {
   expect_links_on_their_pins(mechanism, sheet)
   expect_ground_symbols(mechanism, sheet)
   expect_general_pose(mechanism, sheet)
+  expect_overlaps_named(mechanism, sheet)
   expect document.contains(">Special dimensions, such as parallel bars, may behave differently.<")
 }
 
@@ -98,6 +99,29 @@ fn expect_ground_symbols(mechanism: Mechanism, sheet: Reading) {
   })
 
   expect tips == mechanism.links[mechanism.fixed].pins.map(pin => sheet.pins[pin].center)
+}
+
+// A pin that's drawn over a link is named unless it joins it, and one that's clear isn't named.
+fn expect_overlaps_named(mechanism: Mechanism, sheet: Reading) {
+  detail = sheet.detail("Not joints")
+  var named = Set<Text>()
+  if detail is some(text) {
+    for note in text.trim_suffix(" (these only overlap in the sketch)").split_text(", ") {
+      named.add(note)
+    }
+  }
+
+  for index, link in mechanism.links {
+    for pin, drawn in sheet.pins {
+      if link.pins.has(pin) { continue }
+      is_named = named.swap_remove("{mechanism.pin_names[pin]} over {link.name}")
+      gap = sheet.links[index].distance_to(drawn.center) - drawn.radius
+      expect gap >= 0.0 or is_named
+      expect gap <= 3.0 or not is_named
+    }
+  }
+
+  expect named.is_empty()
 }
 
 fn expect_general_pose(mechanism: Mechanism, sheet: Reading) {

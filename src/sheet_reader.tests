@@ -110,6 +110,7 @@ pub fn DrawnLink.covers(self, spot: Spot) -> Bool {
       turn = (b - a).cross(spot - a)
       Int(a.y <= spot.y < b.y and turn > 0.0) - Int(b.y <= spot.y < a.y and turn < 0.0)
     })
+
     winding != 0
   })
 }
@@ -117,8 +118,12 @@ pub fn DrawnLink.covers(self, spot: Spot) -> Bool {
 // How far the spot is from any of the link's ink.
 pub fn DrawnLink.distance_to(self, spot: Spot) -> F64 {
   if @covers(spot) { return 0.0 }
-  @paths.flat_map(strokes => strokes.flat_map(sides_of)).map(((a, b)) => {
-    along = (spot - a).dot(b - a) / max((b - a).length_squared(), 1e-9)
-    (spot - a.mix(b, along.clamp(0.0, 1.0))).length()
-  }).min() else F64.infinity()
+  @paths
+      .flat_map(strokes => strokes.flat_map(sides_of))
+      .map(((a, b)) => {
+        along = (spot - a).dot(b - a) / max((b - a).length_squared(), 1e-9)
+        (spot - a.mix(b, along.clamp(0.0, 1.0))).length()
+      })
+      .min()
+    else F64.infinity()
 }

@@ -12,6 +12,8 @@ import ./svg
 
 pub const lettering_size = 14.0
 pub const pivot_radius = 7.5
+pub const hole_radius = 4.5
+pub const outline_width = 1.6
 
 pub data Sketch { figure: Figure, positions: List<Vec>, shades: List<Color> }
 
@@ -38,7 +40,7 @@ fn bar_length(mechanism: Mechanism) -> F64 {
 // The top of the beam that stands for the fixed link.
 pub fn Sketch.ground_level(self) -> F64 { geometry.bounds(@positions).0.y - 56.0 }
 
-// The lines and polygons that a link's steel surrounds. The fixed link's are its pedestals.
+// The lines and polygons that a link's steel surrounds. The fixed link's are its pedestals' axes.
 pub fn Sketch.outlines(self, link: Size) -> List<List<Vec>> {
   shape = @figure.shapes[link]
   if shape.form is not :ground { return shape.outlines(@positions) }
@@ -46,17 +48,31 @@ pub fn Sketch.outlines(self, link: Size) -> List<List<Vec>> {
   shape.nodes.map(pin => [@positions[pin], vec2(@positions[pin].x, level)])
 }
 
+// The triangle from a fixed pin down to the beam, counterclockwise.
+pub fn pedestal_under(pin: Vec, level: F64) -> List<Vec> {
+  half_width = min((pin.y - level) * 0.6, 26.0)
+  [pin, vec2(pin.x - half_width, level), vec2(pin.x + half_width, level)]
+}
+
+// A link as it's drawn: some convex outlines, and how far the steel reaches beyond them.
+fn Sketch.steel_of(self, link: Size) -> (List<List<Vec>>, F64) {
+  shape = @figure.shapes[link]
+  if shape.form is not :ground { return (shape.outlines(@positions), shape.form.margin) }
+  level = @ground_level()
+  (shape.nodes.map(pin => pedestal_under(@positions[pin], level)), 0.0)
+}
+
 // In a crowded sketch, a pin may be drawn over a link that it doesn't join, and look like a joint.
 pub fn Sketch.overlaps(self, mechanism: Mechanism) -> Finding? {
+  radii =
+    mechanism.links_by_pin().map(links => if links.size > 1 { pivot_radius } else { hole_radius })
   var notes = List<Text>()
   for index, link in mechanism.links {
-    outlines = @outlines(index)
-    margin = @figure.shapes[index].form.margin
+    (outlines, margin) = @steel_of(index)
     for pin, name in mechanism.pin_names {
       if link.pins.has(pin) { continue }
-      if outlines.any(
-        outline => geometry.clearance(outline, @positions[pin]) < margin + pivot_radius
-      ) {
+      reach = margin + radii[pin] + outline_width
+      if outlines.any(outline => geometry.clearance(outline, @positions[pin]) < reach) {
         notes.push("{name} over {link.name}")
       }
     }

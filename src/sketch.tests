@@ -13,3 +13,20 @@ test "a pin that's drawn over another bar or a pedestal is pointed out" {
   expect overlaps_with_b_at(290.0, 20.0)
     == "B over ad, D over bc (these only overlap in the sketch)"
 }
+
+test "a pin is over a tall pedestal at its wide foot, but not at the same offset from its tip" {
+  mechanism = pinned("A B BC")
+  for (height, expected) in [
+    (0.0, "B over a (these only overlap in the sketch)"),
+    (520.0, "none"),
+  ] {
+    positions: List<Vec> = [
+      vec2(0.0, 600.0),
+      vec2(27.0, height),
+      vec2(300.0, 0.0),
+      vec2(300.0, 300.0),
+    ]
+    sketch = Sketch { figure: Figure.of(mechanism), positions, shades: [] }
+    expect (sketch.overlaps(mechanism)?.detail else "none") == expected
+  }
+}
