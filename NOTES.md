@@ -19,7 +19,9 @@
 5. The sketch is never degenerate: no pins on top of each other, no three in a line, and no pose
    that has more motions than were counted.
 6. Every sheet warns me that special dimensions, such as parallel bars, may behave differently.
-7. My list of links is never overwritten by its sketch.
+7. My list of links is never overwritten by its sketch, if I name the list or give it with `<`. The
+   program can't know where a pipe's text came from, so `cat list | tmp/main - -o list` does replace
+   it. Nor can it stop the shell's own `> list`.
 
 ## Other rules
 - Names are case-sensitive. A link's name may have spaces but no colon. Pins are separated by spaces

@@ -39,6 +39,10 @@ The Motions line is Gruebler's formula, plus the constraints that the pebble gam
 There are no sliders: leave a ram out to see what it has to drive, or list it as a bar to see whether
 it holds.
 
+`-o` refuses to replace the list that you named or gave with `<`, by any of that file's names. It
+can't know where a pipe's text came from, so **`cat list | tmp/main - -o list` does replace the list**,
+as does the shell's own `> list`.
+
 The exit code is 0 whether or not the linkage moves, 1 for a mistake in the list, 2 for wrong
 arguments or a list that can't be read, and 3 if the output can't be written. A sheet of thirty links
 takes about a second. One of 1,500 can take half a minute, and is less tidy.
@@ -51,7 +55,8 @@ takes about a second. One of 1,500 can take half a minute, and is less tidy.
   pieces is only tested.
 - In the positions that are chosen, pins are at least 40 pixels apart and no three are exactly in
   line.
-- A sheet is saved only after a check that it won't replace your list. The check is only tested.
+- The only file that's written is the sheet, at the very path that was checked and found not to be the
+  file of the list that was read. Identifying a list that's given with `<` is only tested.
 
 **Checked for every sheet**
 - The rigidity matrix of the pose that's drawn gives just the motions that the pebble game counted.

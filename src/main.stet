@@ -26,6 +26,17 @@ data Options {
 
 Options is cli.Cli { file as "FILE", out as "-o --out SVG" }
 
+// A sheet is saved only at a path that was checked against the list that was read.
+claim before io.save_or_print(saved, _) {
+  any read_input(_) returned listed {
+    any would_overwrite(input, checked) returned clashes {
+      not clashes and identical(input, listed) and identical(checked, saved)
+    }
+  }
+}
+
+claim never uses files except [files.read, io.save_or_print]
+
 fn stop(failure: Failure, message: Str) -> u8 {
   io.report(failure.exit_code, "linkage: {system.unquoted_line(message)}")
 }
@@ -34,6 +45,10 @@ fn stop(failure: Failure, message: Str) -> u8 {
 data Input { bytes: List<u8>, file: io.Stat? }
 
 fn read_input(path: Path?) -> Input {
+  claim if succeeds and path is some(named) {
+    any io.stat(asked) returned found { identical(asked, named) and result.file == found }
+  }
+
   if path is some(named) {
     return Input { bytes: io.reader(named).read_all(), file: io.stat(named) }
   }
@@ -43,6 +58,16 @@ fn read_input(path: Path?) -> Input {
 }
 
 fn would_overwrite(input: Input, out: Path?) -> Bool {
+  claim if succeeds and input.file is some(source) and out is some(path) {
+    any io.stat(asked) returned found {
+      identical(asked, path)
+        and result
+          == (found is some(target)
+            and target.device == source.device
+            and target.inode == source.inode)
+    }
+  }
+
   source = input.file else return false
   path = out else return false
   io.stat(path) is some(target) and target.is_same_file(source)
@@ -60,8 +85,6 @@ fn write_results(mechanism: Mechanism, options: Options) {
 }
 
 fn main() -> u8 {
-  claim before io.save_or_print(_, _) { would_overwrite returned false }
-
   options = cli.read<Options>("linkage") catch e { return cli.report(e) }
   input = read_input(options.file.path()) catch e { return stop(:bad_arguments, "{e}") }
   clashes = would_overwrite(input, options.out?.path()) catch e { return stop(:output_lost, "{e}") }

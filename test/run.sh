@@ -22,3 +22,13 @@ ln -s gate shortcut
 expect_refusal gate -o shortcut
 expect_refusal shortcut -o gate
 expect_refusal - -o gate < gate
+expect_refusal /dev/stdin -o gate < gate
+
+ln gate twin
+expect_refusal gate -o twin
+
+# A copy is another file, so it's replaced like any earlier sheet.
+cp gate copy
+"$PROGRAM" gate -o copy > /dev/null
+cmp copy gate.svg
+cmp gate original
