@@ -5,25 +5,60 @@
 // away from the end that paid a pebble for it. By Laman's theorem, a new distance is independent of
 // the others just when four pebbles can be gathered on its two ends.
 import graph
+import ./laman { Distance, Framework, Group }
+
+part pebbles_proofs
 
 pub const freedoms_of_a_point = 2
 pub const freedoms_of_a_body = 3
 
-pub type Game { edges_from: List<List<Int>> }
+// `kept` has the distances that were paid for, whichever way their edges point by now.
+pub type Game { edges_from: List<List<Int>>, pub readonly kept: ProofOnly<Framework> }
+  claim @kept.point_count == @edges_from.size and is_playable(@edges_from)
+  claim @kept.distances.size == @edges_from.sum(edges => edges.size)
+  claim every group: Group { slack(@edges_from, group) == @kept.freedoms(group) }
+  claim @kept.is_independent()
 
 pub fn Game.new(point_count: Size) -> Game {
-  Game { edges_from: List.filled(point_count, List<Int>()) }
+  claim result.kept.point_count == point_count and result.kept.distances.size == 0
+
+  edges_from = List.filled(point_count, List<Int>())
+  prove every group: Group { slack(edges_from, group) == 2 * group.size(point_count) } by {
+    slack_at_start(edges_from, group)
+  }
+
+  Game { edges_from, kept: proof_only(Framework { point_count, distances: [] }) }
 }
 
 // The freedoms that are left, including the three that carry everything along together.
-pub fn Game.free_pebbles(self) -> Int { @edges_from.sum(edges => freedoms_of_a_point - edges.size) }
+pub fn Game.free_pebbles(self) -> Int {
+  claim result == 2 * @kept.point_count - @kept.distances.size
+
+  @edges_from.sum(edges => freedoms_of_a_point - edges.size)
+}
 
 // Fixes the distance between two points. Returns false if the others had already fixed it.
 pub fn Game.hold_apart(edit self, a: Size, b: Size) -> Bool {
   require a != b
+  claim @kept.is_pair(a, b)
+  claim result == not (old @kept).holds_apart(a, b)
+  claim @kept == if result { (old @kept).with_distance(a, b) } else { old @kept }
 
   if @gather(a, b) == freedoms_of_a_body { return false }
+  spec before = @edges_from
+  spec earlier = @kept
+  prove every group: Group {
+    if group.has(a) and group.has(b) { earlier.freedoms(group) >= 4 }
+  } by {
+    slack_of_two(before, group, a, b)
+  }
+
   @edges_from[a].push(b)
+  @kept = proof_only(@kept.with_distance(a, b))
+  prove every group: Group { slack(@edges_from, group) == @kept.freedoms(group) } by {
+    slack_after_change(before, @edges_from, group, a)
+  }
+
   true
 }
 
@@ -43,41 +78,88 @@ fn Game.pebbles_on(self, point: Int) -> Int { freedoms_of_a_point - @edges_from[
 
 // Brings as many pebbles as it can to two points, and returns how many they have: three or four.
 fn Game.gather(edit self, a: Size, b: Size) -> Int {
-  for (point, other) in [(a, b), (b, a)] {
-    while @pebbles_on(point) < freedoms_of_a_point {
-      path = @path_to_pebble(point, other) else break
-      for step in 1..path.size { @reverse_edge(path[step - 1], path[step]) }
+  require a != b
+  claim @kept == old @kept and @kept.is_pair(a, b)
+  claim result == @pebbles_on(a) + @pebbles_on(b)
+  claim result == 4 or (result == 3 and @kept.holds_apart(a, b))
+
+  while @pebbles_on(a) + @pebbles_on(b) < 2 * freedoms_of_a_point {
+    invariant @kept == old @kept
+
+    path = @path_from_pebble(a, b) else {
+      prove every group: Group {
+        if is_trapped(@edges_from, group, a, b) {
+          @kept.is_rigid(group) and @pebbles_on(a) + @pebbles_on(b) == 3
+        }
+      } by {
+        slack_of_trap(@edges_from, group, a, b)
+        laman.two_points(group, @edges_from.size, a, b)
+      }
+
+      break
+    }
+
+    for step in 1..path.size {
+      invariant @kept == old @kept
+
+      @reverse_edge(path[step], path[step - 1])
     }
   }
 
   @pebbles_on(a) + @pebbles_on(b)
 }
 
-// A shortest path from `start` to another point that has a pebble, avoiding `spared`.
-fn Game.path_to_pebble(self, start: Size, spared: Size) -> List<Int>? {
-  var came_from = Map<Int, Int>(), waiting = Deque<Int>()
-  waiting.push_back(start)
-  while waiting.pop_front() is some(point) {
-    for next in @edges_from[point] {
-      if next == start or next == spared or came_from.has(next) { continue }
-      came_from[next] = point
-      if @pebbles_on(next) > 0 { return path_ending_at(next, came_from) }
-      waiting.push_back(next)
-    }
+// A shortest path from some other point that has a pebble, back along the edges to `a` or `b`.
+fn Game.path_from_pebble(self, a: Size, b: Size) -> List<Int>? {
+  require a < @edges_from.size, b < @edges_from.size
+  claim if result is none {
+    any group: Group { is_trapped(@edges_from, group, a, b) }
   }
 
+  var came_from = Map<Int, Int>(), queue: List<Int> = [a, b], done: Size = 0
+  while done < queue.size {
+    invariant done <= queue.size and is_searched(@edges_from, queue, done, a, b)
+    invariant every seen, _ in came_from { queue.has(seen) }
+
+    point = queue[done]
+    for at, next in @edges_from[point] {
+      invariant done < queue.size
+        and queue[done] == point
+        and is_searched(@edges_from, queue, done, a, b)
+      invariant every seen, _ in came_from { queue.has(seen) }
+      invariant every earlier in 0..at { queue.has(@edges_from[point][earlier]) }
+
+      if next == a or next == b or came_from.has(next) { continue }
+      came_from[next] = point
+      if @pebbles_on(next) > 0 { return path_back_from(next, came_from) }
+      queue.push(next)
+    }
+
+    done += 1
+  }
+
+  prove is_trapped(@edges_from, Group { points: SpecSet.of(queue) }, a, b)
   none
 }
 
-fn path_ending_at(end: Int, came_from: Map<Int, Int>) -> List<Int> {
+fn path_back_from(end: Int, came_from: Map<Int, Int>) -> List<Int> {
   var path: List<Int> = [end]
   while came_from.get(path[path.size - 1]) is some(earlier) { path.push(earlier) }
-  path.reversed()
+  path
 }
 
 // The far end pays for the edge from now on, which frees a pebble at the near end.
 fn Game.reverse_edge(edit self, near: Int, far: Int) {
+  require @pebbles_on(far) > 0
+  claim @kept == old @kept
+
   at = @edges_from[near].find(far) else panic("a path follows edges")
+  spec before = @edges_from
   _ = @edges_from[near].swap_remove(at)
+  spec midway = @edges_from
   @edges_from[far].push(near)
+  prove every group: Group { slack(@edges_from, group) == slack(before, group) } by {
+    slack_after_change(before, midway, group, near)
+    slack_after_change(midway, @edges_from, group, far)
+  }
 }

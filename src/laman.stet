@@ -1,0 +1,52 @@
+// What the pebble game is meant to work out, in terms of counting alone. None of this runs.
+//
+// Laman's theorem, which is taken on trust, says that for points in general positions, distances
+// are independent just when they pass the count in `is_independent`.
+
+pub spec data Group { points: SpecSet<Int> }
+pub spec data Distance { a: Int, b: Int }
+
+// The points are numbered from 0.
+pub spec data Framework { point_count: Int, distances: List<Distance> }
+
+pub spec fn Group.has(self, point: Int) -> Bool { @points.has(point) }
+
+pub spec fn Group.spans(self, distance: Distance) -> Bool { @has(distance.a) and @has(distance.b) }
+
+pub spec fn Group.size(self, point_count: Int) -> Int {
+  range_list(0, point_count).count(point => @has(point))
+}
+
+pub spec fn Framework.is_pair(self, a: Int, b: Int) -> Bool {
+  a != b and 0 <= a < @point_count and 0 <= b < @point_count
+}
+
+// Two for each point of the group, less one for each distance within it.
+pub spec fn Framework.freedoms(self, group: Group) -> Int {
+  2 * group.size(@point_count) - @distances.count(distance => group.spans(distance))
+}
+
+// No group has so many distances that it's left with less than the three freedoms of a rigid body.
+pub spec fn Framework.is_independent(self) -> Bool {
+  every distance in @distances { @is_pair(distance.a, distance.b) } and every group: Group {
+    if group.size(@point_count) >= 2 { @freedoms(group) >= 3 }
+  }
+}
+
+pub spec fn Framework.is_rigid(self, group: Group) -> Bool {
+  group.size(@point_count) >= 2 and @freedoms(group) == 3
+}
+
+// Whether two points are in one rigid group.
+pub spec fn Framework.holds_apart(self, a: Int, b: Int) -> Bool {
+  any group: Group { @is_rigid(group) and group.has(a) and group.has(b) }
+}
+
+pub spec fn Framework.with_distance(self, a: Int, b: Int) -> Framework {
+  Framework { point_count: @point_count, distances: @distances + [Distance { a, b }] }
+}
+
+pub proof fn two_points(group: Group, point_count: Int, a: Int, b: Int) {
+  require a != b, 0 <= a < point_count, 0 <= b < point_count, group.has(a), group.has(b)
+  claim group.size(point_count) >= 2
+}

@@ -1,0 +1,97 @@
+// Why pebbles do Laman's count. A group's freedoms are the pebbles on it plus the edges that leave
+// it, however the edges are turned.
+part of pebbles
+
+spec fn is_playable(edges_from: [List<Int>]) -> Bool {
+  every edges in edges_from {
+    edges.size <= 2 and every far in edges { 0 <= far < edges_from.size }
+  }
+}
+
+// The pebbles on one point of a group, plus its edges that leave the group.
+spec fn slack_at(edges_from: [List<Int>], group: Group, point: Int) -> Int {
+  if 0 <= point < edges_from.size and group.has(point) {
+    2 - edges_from[point].count(far => group.has(far))
+  } else {
+    0
+  }
+}
+
+spec fn slack_below(edges_from: [List<Int>], group: Group, end: Int) -> Int {
+  range_list(0, end).sum(point => slack_at(edges_from, group, point))
+}
+
+spec fn slack(edges_from: [List<Int>], group: Group) -> Int {
+  slack_below(edges_from, group, edges_from.size)
+}
+
+// The group has `a` and `b`, no edge leaves it, and it has no pebbles but theirs.
+spec fn is_trapped(edges_from: [List<Int>], group: Group, a: Int, b: Int) -> Bool {
+  group.has(a) and group.has(b) and every point, edges in edges_from {
+    if group.has(point) {
+      (point == a or point == b or edges.size == 2) and every far in edges { group.has(far) }
+    }
+  }
+}
+
+// A search from `a` and `b` has met no other pebble, and has followed the edges of `queue[..done]`.
+spec fn is_searched(edges_from: [List<Int>], queue: [Int], done: Int, a: Int, b: Int) -> Bool {
+  queue.has(a) and queue.has(b) and every at, point in queue {
+    0 <= point < edges_from.size
+      and (point == a or point == b or edges_from[point].size == 2)
+      and if at < done {
+        every far in edges_from[point] { queue.has(far) }
+      }
+  }
+}
+
+proof fn slack_at_start(edges_from: [List<Int>], group: Group) {
+  require every edges in edges_from { edges.size == 0 }
+  claim slack(edges_from, group) == 2 * group.size(edges_from.size)
+
+  prove every end in 0..=edges_from.size {
+    slack_below(edges_from, group, end) == 2 * group.size(end)
+  }
+}
+
+proof fn slack_after_change(before: [List<Int>], after: [List<Int>], group: Group, changed: Int) {
+  require before.size == after.size, 0 <= changed < before.size
+  require every point in 0..before.size { point == changed or before[point] == after[point] }
+  claim slack(after, group) - slack_at(after, group, changed)
+    == slack(before, group) - slack_at(before, group, changed)
+
+  sum_differs_at(
+    range_list(0, before.size),
+    changed,
+    point => slack_at(after, group, point),
+    point => slack_at(before, group, point),
+  )
+}
+
+proof fn slack_of_two(edges_from: [List<Int>], group: Group, a: Int, b: Int) {
+  require is_playable(edges_from), a != b, 0 <= a < edges_from.size, 0 <= b < edges_from.size
+  claim slack(edges_from, group) >= slack_at(edges_from, group, a) + slack_at(edges_from, group, b)
+
+  prove every end in 0..=edges_from.size {
+    slack_below(edges_from, group, end)
+      >= (if a < end { slack_at(edges_from, group, a) } else { 0 })
+        + (if b < end { slack_at(edges_from, group, b) } else { 0 })
+  }
+}
+
+proof fn slack_of_trap(edges_from: [List<Int>], group: Group, a: Int, b: Int) {
+  require is_trapped(edges_from, group, a, b), a != b
+  require 0 <= a < edges_from.size, 0 <= b < edges_from.size
+  claim slack(edges_from, group) == 4 - edges_from[a].size - edges_from[b].size
+
+  prove every point in 0..edges_from.size {
+    slack_at(edges_from, group, point)
+      == if point == a or point == b { 2 - edges_from[point].size } else { 0 }
+  }
+
+  prove every end in 0..=edges_from.size {
+    slack_below(edges_from, group, end)
+      == (if a < end { 2 - edges_from[a].size } else { 0 })
+        + (if b < end { 2 - edges_from[b].size } else { 0 })
+  }
+}
