@@ -2,23 +2,60 @@
 import graph
 
 pub data Link { name: Text, pins: List<Size> }
+  where pins.size > 0 and every at, pin in pins { not pins[..at].has(pin) }
 
 pub data Mechanism { title: Text?, pin_names: List<Text>, links: List<Link>, fixed: Size }
-  where fixed < links.size
+  where fixed < links.size,
+    every link in links {
+      every pin in link.pins { pin < pin_names.size }
+    }
+
+pub spec fn Link.is_on(self, pin: Int) -> Bool {
+  any listed in @pins { listed == pin }
+}
+
+pub spec fn Mechanism.links_on(self, pin: Int) -> Int { @links.count(link => link.is_on(pin)) }
+
+// The joints at the pins that are numbered below `end`.
+pub spec fn Mechanism.joints_below(self, end: Int) -> Int {
+  range_list(0, end).sum(pin => if @links_on(pin) >= 2 { @links_on(pin) - 1 } else { 0 })
+}
+
+pub spec fn Mechanism.all_joints(self) -> Int { @joints_below(@pin_names.size) }
 
 // For each pin, the links that it passes through.
 pub fn Mechanism.links_by_pin(self) -> List<List<Size>> {
+  claim result.size == @pin_names.size
+  claim every pin, links in result { lists_links_on(links, @links, pin) }
+
   var links_at = List.filled(@pin_names.size, List<Size>())
   for index, link in @links {
-    for pin in link.pins { links_at[pin].push(index) }
+    invariant links_at.size == @pin_names.size
+    invariant every pin, links in links_at { lists_links_on(links, @links[..index], pin) }
+
+    for at, pin in link.pins {
+      invariant links_at.size == @pin_names.size
+      invariant every other, links in links_at {
+        lists_links_on(links, @links[..index + Int(link.pins[..at].has(other))], other)
+      }
+
+      links_at[pin].push(index)
+    }
   }
 
   links_at
 }
 
+// `found` has the number of each link that the pin passes through, once.
+pub spec fn lists_links_on(found: [Size], links: [Link], pin: Int) -> Bool {
+  found.size == links.count(link => link.is_on(pin))
+    and every at, index in found { index < links.size and not found[..at].has(index) }
+    and every index, link in links { found.has(index) == link.is_on(pin) }
+}
+
 // A pin makes one joint for each link on it after the first.
 pub fn Mechanism.joints_at(self, pin: Size) -> Size {
-  spec joined = @links.count(link => link.pins.has(pin))
+  spec joined = @links_on(pin)
   claim if joined <= 1 { result == 0 } else { result == joined - 1 }
   claim if joined == 3 { result == 2 }
 
@@ -26,6 +63,8 @@ pub fn Mechanism.joints_at(self, pin: Size) -> Size {
 }
 
 pub fn Mechanism.joint_count(self) -> Int {
+  claim result == @all_joints()
+
   var joints = 0
   for pin in 0..@pin_names.size { joints += @joints_at(pin) }
   joints

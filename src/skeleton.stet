@@ -6,26 +6,104 @@ import ./mechanism { Mechanism }
 import ./pebbles { Game }
 
 // `bodies` has the points of each link.
-pub data Skeleton { point_count: Size, bodies: List<List<Size>> }
+pub type Skeleton { pub readonly point_count: Size, pub readonly bodies: List<List<Size>> }
+  claim every body in @bodies { body.size >= 2 and are_distinct_points(body, @point_count) }
+
+pub spec fn are_distinct_points(body: [Size], point_count: Int) -> Bool {
+  every at, point in body { point < point_count and not body[..at].has(point) }
+}
+
+pub spec fn shared_pins(mechanism: Mechanism, end: Int) -> List<Int> {
+  range_list(0, end).filter(pin => mechanism.links_on(pin) >= 2)
+}
+
+// The first points are the shared pins, each on just the links that the maker listed it on. Each
+// other point is on one link, which has only two.
+pub spec fn Skeleton.stands_for(self, mechanism: Mechanism) -> Bool {
+  pins = shared_pins(mechanism, mechanism.pin_names.size)
+  @bodies.size == mechanism.links.size
+    and pins.size <= @point_count
+    and has_pins(@bodies, mechanism, pins)
+    and has_own_points(@bodies, pins.size, @point_count)
+}
+
+spec fn has_pins(bodies: [List<Size>], mechanism: Mechanism, pins: [Int]) -> Bool {
+  bodies.size == mechanism.links.size and every link, body in bodies {
+    every point, pin in pins { body.has(point) == mechanism.links[link].is_on(pin) }
+  }
+}
+
+spec fn has_own_points(bodies: [List<Size>], first: Int, end: Int) -> Bool {
+  every point in first..end {
+    any link, body in bodies {
+      body.has(point)
+        and body.size <= 2
+        and every other in 0..bodies.size { other == link or not bodies[other].has(point) }
+    }
+  }
+}
 
 // Only shared pins become points. A link with fewer than two gets points of its own, so that it has
 // a direction to turn.
 pub fn Skeleton.of(mechanism: Mechanism) -> Skeleton {
+  claim result.stands_for(mechanism)
+  claim result.bodies.sum(body => body.size) - result.point_count == mechanism.all_joints()
+
   var bodies = List.filled(mechanism.links.size, List<Size>()), point_count: Size = 0
-  for links in mechanism.links_by_pin() {
+  for pin, links in mechanism.links_by_pin() {
+    invariant point_count == shared_pins(mechanism, pin).size
+    invariant has_pins(bodies, mechanism, shared_pins(mechanism, pin))
+    invariant every body in bodies { are_distinct_points(body, point_count) }
+    invariant bodies.sum(body => body.size) - point_count == mechanism.joints_below(pin)
+
     if links.size < 2 { continue }
-    for link in links { bodies[link].push(point_count) }
+    add_point(edit bodies, links, point_count)
     point_count += 1
   }
 
-  for edit body in bodies {
-    while body.size < 2 {
-      body.push(point_count)
+  spec pins = shared_pins(mechanism, mechanism.pin_names.size)
+  for link in 0..bodies.size {
+    invariant has_pins(bodies, mechanism, pins) and pins.size <= point_count
+    invariant has_own_points(bodies, pins.size, point_count)
+    invariant every body in bodies { are_distinct_points(body, point_count) }
+    invariant bodies.sum(body => body.size) - point_count == mechanism.all_joints()
+    invariant every earlier in 0..link { bodies[earlier].size >= 2 }
+
+    while bodies[link].size < 2 {
+      invariant has_pins(bodies, mechanism, pins) and pins.size <= point_count
+      invariant has_own_points(bodies, pins.size, point_count)
+      invariant every body in bodies { are_distinct_points(body, point_count) }
+      invariant bodies.sum(body => body.size) - point_count == mechanism.all_joints()
+      invariant every earlier in 0..link { bodies[earlier].size >= 2 }
+
+      bodies[link].push(point_count)
       point_count += 1
     }
   }
 
   Skeleton { point_count, bodies }
+}
+
+fn add_point(edit bodies: List<List<Size>>, links: [Size], point: Size) {
+  proved require every at, link in links { not links[..at].has(link) }
+  claim bodies.size == (old bodies).size
+  claim every link, body in bodies {
+    body == if links.has(link) { (old bodies)[link] + [point] } else { (old bodies)[link] }
+  }
+
+  claim bodies.sum(body => body.size) == (old bodies).sum(body => body.size) + links.size
+
+  for at, link in links {
+    invariant bodies.size == (old bodies).size
+    invariant every other, body in bodies {
+      body
+        == if links[..at].has(other) { (old bodies)[other] + [point] } else { (old bodies)[other] }
+    }
+
+    invariant bodies.sum(body => body.size) == (old bodies).sum(body => body.size) + at
+
+    bodies[link].push(point)
+  }
 }
 
 // Just enough distances to make a body's points rigid: each is tied to the first two.
