@@ -3,6 +3,8 @@
 // Laman's theorem, which is taken on trust, says that for points in general positions, distances
 // are independent just when they pass the count in `is_independent`.
 
+part laman_proofs
+
 pub spec data Group { points: SpecSet<Int> }
 pub spec data Distance { a: Int, b: Int }
 
@@ -10,6 +12,10 @@ pub spec data Distance { a: Int, b: Int }
 pub spec data Framework { point_count: Int, distances: List<Distance> }
 
 pub spec fn Group.has(self, point: Int) -> Bool { @points.has(point) }
+
+pub spec fn Group.has_all(self, points: [Size]) -> Bool {
+  every point in points { @has(point) }
+}
 
 pub spec fn Group.spans(self, distance: Distance) -> Bool { @has(distance.a) and @has(distance.b) }
 
@@ -42,11 +48,22 @@ pub spec fn Framework.holds_apart(self, a: Int, b: Int) -> Bool {
   any group: Group { @is_rigid(group) and group.has(a) and group.has(b) }
 }
 
+// Whether all the points are.
+pub spec fn Framework.locks(self, points: [Size]) -> Bool {
+  any group: Group { @is_rigid(group) and group.has_all(points) }
+}
+
 pub spec fn Framework.with_distance(self, a: Int, b: Int) -> Framework {
   Framework { point_count: @point_count, distances: @distances + [Distance { a, b }] }
 }
 
-pub proof fn two_points(group: Group, point_count: Int, a: Int, b: Int) {
-  require a != b, 0 <= a < point_count, 0 <= b < point_count, group.has(a), group.has(b)
-  claim group.size(point_count) >= 2
+// Whether all that was rigid before still is.
+pub spec fn Framework.extends(self, earlier: Framework) -> Bool {
+  @point_count == earlier.point_count and every group: Group {
+    if earlier.is_rigid(group) { @is_rigid(group) }
+  }
+}
+
+pub spec fn Framework.ties(self, point: Int, anchors: [Size]) -> Bool {
+  every anchor in anchors { @is_pair(point, anchor) and @holds_apart(point, anchor) }
 }

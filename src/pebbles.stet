@@ -40,7 +40,7 @@ pub fn Game.free_pebbles(self) -> Int {
 // Fixes the distance between two points. Returns false if the others had already fixed it.
 pub fn Game.hold_apart(edit self, a: Size, b: Size) -> Bool {
   require a != b
-  claim @kept.is_pair(a, b)
+  claim @kept.is_pair(a, b) and @kept.holds_apart(a, b) and @kept.extends(old @kept)
   claim result == not (old @kept).holds_apart(a, b)
   claim @kept == if result { (old @kept).with_distance(a, b) } else { old @kept }
 
@@ -59,6 +59,7 @@ pub fn Game.hold_apart(edit self, a: Size, b: Size) -> Bool {
     slack_after_change(before, @edges_from, group, a)
   }
 
+  proof laman.adding_keeps_rigid(earlier, a, b)
   true
 }
 

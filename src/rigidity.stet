@@ -14,6 +14,8 @@ pub data Rigidity {
 }
 
 pub fn analyze(mechanism: Mechanism) -> Rigidity {
+  claim Skeleton.of(mechanism).has_motions(result.motions, [])
+
   skeleton = Skeleton.of(mechanism)
   var game = skeleton.play()
   motions = motions_left(game)

@@ -2,6 +2,7 @@
 //
 // The points are the pins, and not the links. A game on the links would treat the two joints of a
 // three-link pin as if they were in different places, and so find locks that aren't there.
+import ./laman { Distance, Framework }
 import ./mechanism { Mechanism }
 import ./pebbles { Game }
 
@@ -106,23 +107,85 @@ fn add_point(edit bodies: List<List<Size>>, links: [Size], point: Size) {
   }
 }
 
-// Just enough distances to make a body's points rigid: each is tied to the first two.
-pub fn distances_in(body: [Size]) -> List<(Size, Size)> {
-  var distances = List<(Size, Size)>()
-  for at, point in body {
-    for anchor in body[..min(at, 2)] { distances.push((point, anchor)) }
-  }
+// Whether these are independent distances, each between two points of a link that isn't left out.
+pub spec fn Skeleton.can_hold(self, chosen: Framework, left_out: [Size]) -> Bool {
+  chosen.point_count == @point_count
+    and chosen.is_independent()
+    and every distance in chosen.distances {
+      any link, body in @bodies { not left_out.has(link) and is_across(body, distance) }
+    }
+}
 
-  distances
+pub spec fn is_across(body: [Size], distance: Distance) -> Bool {
+  (any point in body { point == distance.a }) and (any point in body { point == distance.b })
+}
+
+// Whether, besides, no other choice has more of them.
+pub spec fn Skeleton.has_basis(self, basis: Framework, left_out: [Size]) -> Bool {
+  @can_hold(basis, left_out) and every rival: Framework {
+    if @can_hold(rival, left_out) { rival.distances.size <= basis.distances.size }
+  }
+}
+
+// Laman's count of the motions: two for each point, less the most independent distances that the
+// links can hold, less three for holding one link still.
+pub spec fn Skeleton.has_motions(self, motions: Int, left_out: [Size]) -> Bool {
+  any basis: Framework {
+    @has_basis(basis, left_out) and motions == 2 * @point_count - basis.distances.size - 3
+  }
 }
 
 // The points of the links that are left out stay in the game.
 pub fn Skeleton.play(self, left_out: Set<Size> = Set()) -> Game {
+  claim @has_basis(result.kept, left_out.keys())
+  claim every link, body in @bodies { left_out.has(link) or result.kept.locks(body) }
+
   var game = Game(@point_count)
   for link, body in @bodies {
-    if left_out.has(link) { continue }
-    for (a, b) in distances_in(body) { _ = game.hold_apart(a, b) }
+    invariant @can_hold(game.kept, left_out.keys())
+    invariant every done in 0..link { left_out.has(done) or game.kept.locks(@bodies[done]) }
+
+    if not left_out.has(link) { make_rigid(edit game, body) }
+  }
+
+  prove every rival: Framework {
+    if @can_hold(rival, left_out.keys()) { rival.distances.size <= game.kept.distances.size }
+  } by {
+    prove every distance in rival.distances { game.kept.holds_apart(distance.a, distance.b) }
+    laman.no_rival_is_larger(game.kept, rival)
   }
 
   game
+}
+
+// Offers just enough distances to make a body's points rigid: each is tied to the first two.
+fn make_rigid(edit game: Game, body: [Size]) {
+  require body.size >= 2
+  claim game.kept.locks(body) and game.kept.extends(old game.kept)
+  claim every distance in game.kept.distances {
+    (old game.kept).distances.has(distance) or is_across(body, distance)
+  }
+
+  for at, point in body {
+    invariant game.kept.extends(old game.kept)
+    invariant every distance in game.kept.distances {
+      (old game.kept).distances.has(distance) or is_across(body, distance)
+    }
+
+    invariant every done in 0..at { game.kept.ties(body[done], body[..min(done, 2)]) }
+
+    for tied, anchor in body[..min(at, 2)] {
+      invariant game.kept.extends(old game.kept)
+      invariant every distance in game.kept.distances {
+        (old game.kept).distances.has(distance) or is_across(body, distance)
+      }
+
+      invariant every done in 0..at { game.kept.ties(body[done], body[..min(done, 2)]) }
+      invariant game.kept.ties(point, body[..tied])
+
+      _ = game.hold_apart(point, anchor)
+    }
+  }
+
+  proof laman.tied_points_are_locked(game.kept, body)
 }

@@ -1,0 +1,290 @@
+// Rigid groups merge, and so distances that were kept greedily are as many as any choice could be.
+part of laman
+
+spec fn Group.union(self, other: Group) -> Group { Group { points: @points.union(other.points) } }
+
+spec fn Group.overlap(self, other: Group) -> Group {
+  Group { points: @points.intersection(other.points) }
+}
+
+spec fn Framework.outside(self, group: Group) -> Framework {
+  Framework {
+    point_count: @point_count,
+    distances: @distances.filter(distance => not group.spans(distance)),
+  }
+}
+
+proof fn one_point(group: Group, point_count: Int, point: Int) {
+  require 0 <= point < point_count, group.has(point)
+  claim group.size(point_count) >= 1
+
+  prove range_list(0, point_count)[point] == point
+}
+
+pub proof fn two_points(group: Group, point_count: Int, a: Int, b: Int) {
+  require a != b, 0 <= a < point_count, 0 <= b < point_count, group.has(a), group.has(b)
+  claim group.size(point_count) >= 2
+}
+
+proof fn sizes_add_up(first: Group, second: Group, point_count: Int) {
+  claim first.union(second).size(point_count) + first.overlap(second).size(point_count)
+    == first.size(point_count) + second.size(point_count)
+}
+
+proof fn spans_add_up(distances: [Distance], first: Group, second: Group) {
+  claim distances.count(d => first.union(second).spans(d))
+      + distances.count(d => first.overlap(second).spans(d))
+    >= distances.count(d => first.spans(d)) + distances.count(d => second.spans(d))
+}
+
+proof fn rigid_groups_merge(kept: Framework, first: Group, second: Group) {
+  require kept.is_independent(), kept.is_rigid(first), kept.is_rigid(second)
+  require first.overlap(second).size(kept.point_count) >= 2
+  claim kept.is_rigid(first.union(second))
+
+  sizes_add_up(first, second, kept.point_count)
+  spans_add_up(kept.distances, first, second)
+  prove first.union(second).size(kept.point_count) >= first.size(kept.point_count)
+  prove kept.freedoms(first.overlap(second)) >= 3 and kept.freedoms(first.union(second)) >= 3
+}
+
+proof fn one_point_holds_no_distance(kept: Framework, first: Group, second: Group) {
+  require kept.is_independent(), first.overlap(second).size(kept.point_count) < 2
+  claim every d in kept.distances { not (first.spans(d) and second.spans(d)) }
+
+  prove every d in kept.distances { not (first.spans(d) and second.spans(d)) } by {
+    if first.spans(d) and second.spans(d) {
+      two_points(first.overlap(second), kept.point_count, d.a, d.b)
+    }
+  }
+}
+
+proof fn triangle_is_rigid(
+  kept: Framework,
+  ab: Group,
+  bc: Group,
+  ca: Group,
+  a: Int,
+  b: Int,
+  c: Int,
+) {
+  require kept.is_independent(), kept.is_rigid(ab), kept.is_rigid(bc), kept.is_rigid(ca)
+  require kept.is_pair(a, b), kept.is_pair(b, c), kept.is_pair(c, a)
+  require ab.has(a), ab.has(b), bc.has(b), bc.has(c), ca.has(c), ca.has(a)
+  claim any group: Group {
+    kept.is_rigid(group) and group.has(a) and group.has(b) and group.has(c)
+  }
+
+  count = kept.point_count
+  if ab.overlap(bc).size(count) >= 2 {
+    rigid_groups_merge(kept, ab, bc)
+    prove ab.union(bc).has(a) and ab.union(bc).has(b) and ab.union(bc).has(c)
+  } else if bc.overlap(ca).size(count) >= 2 {
+    rigid_groups_merge(kept, bc, ca)
+    prove bc.union(ca).has(a) and bc.union(ca).has(b) and bc.union(ca).has(c)
+  } else if ca.overlap(ab).size(count) >= 2 {
+    rigid_groups_merge(kept, ca, ab)
+    prove ca.union(ab).has(a) and ca.union(ab).has(b) and ca.union(ab).has(c)
+  } else {
+    // The three share no distance, and count each corner twice.
+    whole = ab.union(bc).union(ca)
+    one_point_holds_no_distance(kept, ab, bc)
+    one_point_holds_no_distance(kept, bc, ca)
+    one_point_holds_no_distance(kept, ca, ab)
+    three_spans_add_up(kept.distances, ab, bc, ca)
+    sizes_add_up(ab, bc, count)
+    sizes_add_up(ab.union(bc), ca, count)
+    one_point(ab.overlap(bc), count, b)
+    two_points(ab.union(bc).overlap(ca), count, c, a)
+    two_points(whole, count, a, b)
+    prove kept.is_rigid(whole) and whole.has(a) and whole.has(b) and whole.has(c)
+  }
+}
+
+proof fn three_spans_add_up(distances: [Distance], x: Group, y: Group, z: Group) {
+  require every d in distances { Int(x.spans(d)) + Int(y.spans(d)) + Int(z.spans(d)) <= 1 }
+  claim distances.count(d => x.union(y).union(z).spans(d))
+    >= distances.count(d => x.spans(d))
+      + distances.count(d => y.spans(d))
+      + distances.count(d => z.spans(d))
+}
+
+// Two sets of points that are each locked, and have two points in common, are locked together.
+pub proof fn locks_join(kept: Framework, first: [Size], second: [Size], a: Size, b: Size) {
+  require kept.is_independent(), kept.locks(first), kept.locks(second), kept.is_pair(a, b)
+  require first.has(a), first.has(b), second.has(a), second.has(b)
+  claim kept.locks(first + second)
+
+  prove every x: Group {
+    every y: Group {
+      if kept.is_rigid(x) and x.has_all(first) and kept.is_rigid(y) and y.has_all(second) {
+        kept.locks(first + second)
+      }
+    }
+  } by {
+    two_points(x.overlap(y), kept.point_count, a, b)
+    rigid_groups_merge(kept, x, y)
+    prove x.union(y).has_all(first + second)
+  }
+}
+
+proof fn three_are_locked(kept: Framework, a: Size, b: Size, c: Size) {
+  require kept.is_independent(), kept.is_pair(a, b), kept.is_pair(b, c), kept.is_pair(c, a)
+  require kept.holds_apart(a, b), kept.holds_apart(b, c), kept.holds_apart(c, a)
+  claim kept.locks([a, b, c])
+
+  prove every ab: Group {
+    every bc: Group {
+      every ca: Group {
+        if kept.is_rigid(ab)
+            and kept.is_rigid(bc)
+            and kept.is_rigid(ca)
+            and ab.has(a)
+            and ab.has(b)
+            and bc.has(b)
+            and bc.has(c)
+            and ca.has(c)
+            and ca.has(a) {
+          kept.locks([a, b, c])
+        }
+      }
+    }
+  } by {
+    triangle_is_rigid(kept, ab, bc, ca, a, b, c)
+  }
+}
+
+// Points that are each held apart from the first two are all locked together.
+pub proof fn tied_points_are_locked(kept: Framework, body: [Size]) {
+  require kept.is_independent(), body.size >= 2
+  require every at, point in body { kept.ties(point, body[..min(at, 2)]) }
+  claim kept.locks(body)
+  decreases body.size
+
+  prove kept.is_pair(body[1], body[0]) and kept.holds_apart(body[1], body[0])
+
+  if body.size > 2 {
+    (earlier, last) = (body[..body.size - 1], body[body.size - 1])
+    tied_points_are_locked(kept, earlier)
+    prove kept.holds_apart(last, body[0]) and kept.holds_apart(last, body[1])
+    three_are_locked(kept, body[0], body[1], last)
+    locks_join(kept, earlier, [body[0], body[1], last], body[0], body[1])
+  }
+}
+
+// A distance that's kept takes nothing away from the rigid groups, and its own ends become one.
+pub proof fn adding_keeps_rigid(kept: Framework, a: Int, b: Int) {
+  require kept.is_independent(), kept.with_distance(a, b).is_independent()
+  claim kept.with_distance(a, b).extends(kept)
+  claim kept.with_distance(a, b).holds_apart(a, b)
+
+  grown = kept.with_distance(a, b)
+  ends = Group { points: SpecSet<Int>().with_key(a).with_key(b) }
+  prove grown.distances[kept.distances.size] == Distance { a, b } and kept.is_pair(a, b)
+  prove every end in 0..=kept.point_count { ends.size(end) == Int(a < end) + Int(b < end) }
+  prove grown.is_rigid(ends)
+}
+
+// No other rigid group has two of its points and a point besides.
+spec fn Framework.is_maximal(self, whole: Group) -> Bool {
+  @is_rigid(whole) and every other: Group {
+    if @is_rigid(other) and whole.overlap(other).size(@point_count) >= 2 {
+      every point in 0..@point_count {
+        if other.has(point) { whole.has(point) }
+      }
+    }
+  }
+}
+
+proof fn is_in_a_maximal_group(kept: Framework, group: Group, d: Distance) {
+  require kept.is_independent(), kept.is_rigid(group), group.spans(d)
+  claim any whole: Group { kept.is_maximal(whole) and whole.spans(d) }
+  decreases kept.point_count - group.size(kept.point_count)
+
+  count = kept.point_count
+  prove every other: Group {
+    every point in 0..count {
+      if kept.is_rigid(other)
+          and group.overlap(other).size(count) >= 2
+          and other.has(point)
+          and not group.has(point) {
+        any whole: Group { kept.is_maximal(whole) and whole.spans(d) }
+      }
+    }
+  } by {
+    rigid_groups_merge(kept, group, other)
+    union_grows(group, other, point, count)
+    is_in_a_maximal_group(kept, group.union(other), d)
+  }
+
+  prove kept.is_maximal(group) or any whole: Group { kept.is_maximal(whole) and whole.spans(d) }
+}
+
+proof fn union_grows(group: Group, other: Group, point: Int, point_count: Int) {
+  require point >= 0, other.has(point), not group.has(point)
+  claim group.union(other).size(point_count) >= group.size(point_count) + Int(point < point_count)
+}
+
+proof fn outside_has_fewer(distances: [Distance], whole: Group, group: Group) {
+  claim distances.filter(d => not whole.spans(d)).count(d => group.spans(d))
+    == distances.count(d => group.spans(d))
+      - distances.count(d => group.spans(d) and whole.spans(d))
+}
+
+proof fn outside_is_independent(kept: Framework, whole: Group) {
+  require kept.is_independent()
+  claim kept.outside(whole).is_independent()
+  claim kept.outside(whole).distances.size
+    == kept.distances.size - kept.distances.count(d => whole.spans(d))
+
+  prove every group: Group { kept.outside(whole).freedoms(group) >= kept.freedoms(group) } by {
+    outside_has_fewer(kept.distances, whole, group)
+  }
+}
+
+proof fn outside_stays_held(kept: Framework, whole: Group, d: Distance) {
+  require kept.is_independent(), kept.is_maximal(whole), not whole.spans(d)
+  require kept.is_pair(d.a, d.b), kept.holds_apart(d.a, d.b)
+  claim kept.outside(whole).holds_apart(d.a, d.b)
+
+  prove every group: Group {
+    if kept.is_rigid(group) and group.spans(d) { kept.outside(whole).is_rigid(group) }
+  } by {
+    one_point_holds_no_distance(kept, whole, group)
+    outside_has_fewer(kept.distances, whole, group)
+  }
+}
+
+// If `kept` already fixes every distance of an independent rival, the rival has no more than it.
+// Within a maximal rigid group that's Laman's count, and the rest follows by induction.
+pub proof fn no_rival_is_larger(kept: Framework, rival: Framework) {
+  require kept.is_independent(), rival.is_independent(), rival.point_count == kept.point_count
+  require every d in rival.distances { kept.holds_apart(d.a, d.b) }
+  claim rival.distances.size <= kept.distances.size
+  decreases rival.distances.size
+
+  if rival.distances.size == 0 { return }
+  first = rival.distances[0]
+  prove every group: Group {
+    if kept.is_rigid(group) and group.spans(first) {
+      any whole: Group { kept.is_maximal(whole) and whole.spans(first) }
+    }
+  } by {
+    is_in_a_maximal_group(kept, group, first)
+  }
+
+  prove every whole: Group {
+    if kept.is_maximal(whole) and whole.spans(first) { rival.distances.size <= kept.distances.size }
+  } by {
+    outside_is_independent(kept, whole)
+    outside_is_independent(rival, whole)
+    prove every d in rival.outside(whole).distances {
+      kept.outside(whole).holds_apart(d.a, d.b)
+    } by {
+      outside_stays_held(kept, whole, d)
+    }
+
+    prove rival.freedoms(whole) >= 3
+    no_rival_is_larger(kept.outside(whole), rival.outside(whole))
+  }
+}
