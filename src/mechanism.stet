@@ -70,9 +70,6 @@ pub fn Mechanism.joint_count(self) -> Int {
   joints
 }
 
-// Gruebler's count of the motions, which is too low by one for each redundant constraint.
-pub fn Mechanism.gruebler_count(self) -> Int { 3 * (@links.size - 1) - 2 * @joint_count() }
-
 pub fn Mechanism.is_grounded(self, pin: Size) -> Bool { @links[@fixed].pins.has(pin) }
 
 // The groups of links that would still hang together if the fixed link were taken away.

@@ -12,8 +12,13 @@ part pebbles_proofs
 pub const freedoms_of_a_point = 2
 pub const freedoms_of_a_body = 3
 
-// `kept` has the distances that were paid for, whichever way their edges point by now.
-pub type Game { edges_from: List<List<Int>>, pub readonly kept: ProofOnly<Framework> }
+// `kept` has the distances that were paid for, whichever way their edges point by now. `refused`
+// counts those that were redundant.
+pub type Game {
+  edges_from: List<List<Int>>,
+  pub readonly kept: ProofOnly<Framework>,
+  pub readonly refused: Size = 0,
+}
   claim @kept.point_count == @edges_from.size and is_playable(@edges_from)
   claim @kept.distances.size == @edges_from.sum(edges => edges.size)
   claim every group: Group { slack(@edges_from, group) == @kept.freedoms(group) }
@@ -21,6 +26,7 @@ pub type Game { edges_from: List<List<Int>>, pub readonly kept: ProofOnly<Framew
 
 pub fn Game.new(point_count: Size) -> Game {
   claim result.kept.point_count == point_count and result.kept.distances.size == 0
+  claim result.refused == 0
 
   edges_from = List.filled(point_count, List<Int>())
   prove every group: Group { slack(edges_from, group) == 2 * group.size(point_count) } by {
@@ -29,6 +35,8 @@ pub fn Game.new(point_count: Size) -> Game {
 
   Game { edges_from, kept: proof_only(Framework { point_count, distances: [] }) }
 }
+
+pub spec fn Game.offered(self) -> Int { @kept.distances.size + @refused }
 
 // The freedoms that are left, including the three that carry everything along together.
 pub fn Game.free_pebbles(self) -> Int {
@@ -43,8 +51,13 @@ pub fn Game.hold_apart(edit self, a: Size, b: Size) -> Bool {
   claim @kept.is_pair(a, b) and @kept.holds_apart(a, b) and @kept.extends(old @kept)
   claim result == not (old @kept).holds_apart(a, b)
   claim @kept == if result { (old @kept).with_distance(a, b) } else { old @kept }
+  claim @refused == old @refused + Int(not result)
 
-  if @gather(a, b) == freedoms_of_a_body { return false }
+  if @gather(a, b) == freedoms_of_a_body {
+    @refused += 1
+    return false
+  }
+
   spec before = @edges_from
   spec earlier = @kept
   prove every group: Group {

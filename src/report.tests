@@ -1,4 +1,5 @@
-import ./samples { pinned }
+import ./samples { large_mechanism, pinned, random_mechanism }
+import ./velocity_model as model
 
 fn report_on(words: Str) -> Report {
   mechanism = pinned(words)
@@ -54,4 +55,32 @@ test "unshared pins and loose links are pointed out" {
 
 test "the other choices of a bar to leave out are listed" {
   expect details("AB BC CD DA AC BD", "Or instead") == ["leave out just one of bc, cd, da, ac"]
+}
+
+test "the figures that are printed are the model's" {
+  seed = each(0..300)
+  mechanism = if seed < 20 { large_mechanism(seed) } else { random_mechanism(seed) }
+  links = mechanism.links
+  printed = Report.of(mechanism, rigidity.analyze(mechanism)).plain_text().replace("\n  ", " ")
+
+  // Each time that a pin is listed again is a joint.
+  var listed = Set<Size>(), joints_at = List.filled(mechanism.pin_names.size, 0)
+  for pin in links.flat_map(link => link.pins) {
+    if listed.has(pin) { joints_at[pin] += 1 } else { listed.add(pin) }
+  }
+
+  joints = joints_at.sum()
+  (motions, redundant) = (model.motions(links), model.redundant_constraints(links))
+  [_, verdict, _, _, joints_line, motions_line, ..] = printed.lines() else panic("it's too short")
+  expect verdict.starts_with(
+    "{if motions == 0 { "It can't" } else { "It can" }} move: {motions} motion"
+  )
+  expect joints_line.words().get(1) == "{joints}"
+  expect motions_line
+    == "Motions: 3 x ({links.size} - 1) - 2 x {joints} + {redundant} redundant = {motions}"
+  for pin, name in mechanism.pin_names {
+    note = "pin {name} counts as "
+    stated = joints_line.cut_text(note).1?.split_in(ascii_set(",)")).first()?.to_int()
+    expect stated == if joints_at[pin] > 1 { joints_at[pin] } else { none }
+  }
 }

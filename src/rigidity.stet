@@ -4,8 +4,8 @@ import ./pebbles { Game }
 import ./skeleton { Skeleton }
 
 pub data Rigidity {
-  motions: Int,  // with the fixed link held still
-  redundant_constraints: Int,
+  motions: Int,                 // with the fixed link held still
+  redundant_constraints: Size,  // the distances that the game refused
   // Each piece lists links that can't move relative to one another, and every link is in just one.
   // The fixed link's piece is first.
   pieces: List<List<Size>>,
@@ -13,8 +13,14 @@ pub data Rigidity {
   surplus: List<Size>,      // Any or all of these could be left out.
 }
 
+// Gruebler's count of the motions is too low by one for each redundant constraint.
+pub spec fn Rigidity.adds_up(self, mechanism: Mechanism) -> Bool {
+  @motions == 3 * (mechanism.links.size - 1) - 2 * mechanism.all_joints() + @redundant_constraints
+}
+
 pub fn analyze(mechanism: Mechanism) -> Rigidity {
   claim Skeleton.of(mechanism).has_motions(result.motions, [])
+  claim result.adds_up(mechanism)
 
   skeleton = Skeleton.of(mechanism)
   var game = skeleton.play()
@@ -28,7 +34,7 @@ pub fn analyze(mechanism: Mechanism) -> Rigidity {
   )
   Rigidity {
     motions,
-    redundant_constraints: motions - mechanism.gruebler_count(),
+    redundant_constraints: game.refused,
     pieces,
     dispensable,
     surplus: surplus_among(dispensable, skeleton, motions),

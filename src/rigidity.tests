@@ -27,7 +27,7 @@ test "a frame alone is still, a link on one pin swings, and a loose one has thre
 
 test "an overbraced part doesn't hide a motion elsewhere" {
   doubled_coupler = pinned("AD AB BC BC CD")
-  expect doubled_coupler.gruebler_count() == 0
+  expect 3 * (doubled_coupler.links.size - 1) - 2 * doubled_coupler.joint_count() == 0
   expect analyze(doubled_coupler).motions == 1
   expect analyze(doubled_coupler).redundant_constraints == 1
 }

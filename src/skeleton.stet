@@ -139,11 +139,18 @@ pub spec fn Skeleton.has_motions(self, motions: Int, left_out: [Size]) -> Bool {
 pub fn Skeleton.play(self, left_out: Set<Size> = Set()) -> Game {
   claim @has_basis(result.kept, left_out.keys())
   claim every link, body in @bodies { left_out.has(link) or result.kept.locks(body) }
+  claim if left_out.is_empty() {
+    result.offered() == 2 * @bodies.sum(body => body.size) - 3 * @bodies.size
+  }
 
   var game = Game(@point_count)
   for link, body in @bodies {
     invariant @can_hold(game.kept, left_out.keys())
     invariant every done in 0..link { left_out.has(done) or game.kept.locks(@bodies[done]) }
+
+    invariant if left_out.is_empty() {
+      game.offered() == 2 * @bodies[..link].sum(done => done.size) - 3 * link
+    }
 
     if not left_out.has(link) { make_rigid(edit game, body) }
   }
@@ -162,6 +169,7 @@ pub fn Skeleton.play(self, left_out: Set<Size> = Set()) -> Game {
 fn make_rigid(edit game: Game, body: [Size]) {
   require body.size >= 2
   claim game.kept.locks(body) and game.kept.extends(old game.kept)
+  claim game.offered() == (old game).offered() + 2 * body.size - 3
   claim every distance in game.kept.distances {
     (old game.kept).distances.has(distance) or is_across(body, distance)
   }
@@ -174,7 +182,10 @@ fn make_rigid(edit game: Game, body: [Size]) {
 
     invariant every done in 0..at { game.kept.ties(body[done], body[..min(done, 2)]) }
 
+    invariant game.offered() == (old game).offered() + max(2 * at - 3, 0)
+
     for tied, anchor in body[..min(at, 2)] {
+      invariant game.offered() == (old game).offered() + max(2 * at - 3, 0) + tied
       invariant game.kept.extends(old game.kept)
       invariant every distance in game.kept.distances {
         (old game.kept).distances.has(distance) or is_across(body, distance)
