@@ -67,3 +67,24 @@ pub spec fn Framework.extends(self, earlier: Framework) -> Bool {
 pub spec fn Framework.ties(self, point: Int, anchors: [Size]) -> Bool {
   every anchor in anchors { @is_pair(point, anchor) and @holds_apart(point, anchor) }
 }
+
+// Whether this is a rigid group around `a` and `b` that takes in every other such group.
+pub spec fn Framework.is_largest_rigid(self, whole: Group, a: Int, b: Int) -> Bool {
+  @is_rigid(whole) and whole.has(a) and whole.has(b) and every other: Group {
+    if @is_rigid(other) and other.has(a) and other.has(b) {
+      every point in 0..@point_count {
+        if other.has(point) { whole.has(point) }
+      }
+    }
+  }
+}
+
+pub spec fn unflagged(flags: [Bool]) -> Group {
+  claim every point in 0..flags.size { result.has(point) == not flags[point] }
+
+  Group {
+    points: SpecSet.of(
+      range_list(0, flags.size).filter(point => 0 <= point < flags.size and not flags[point])
+    ),
+  }
+}

@@ -288,3 +288,30 @@ pub proof fn no_rival_is_larger(kept: Framework, rival: Framework) {
     no_rival_is_larger(kept.outside(whole), rival.outside(whole))
   }
 }
+
+// A body inside the largest rigid group around `a` and `b` is locked to just what's in that group.
+pub proof fn locked_just_to_largest(
+  kept: Framework,
+  whole: Group,
+  a: Int,
+  b: Int,
+  inside: [Size],
+  other: [Size],
+) {
+  require kept.is_independent(), kept.is_largest_rigid(whole, a, b), whole.has_all(inside)
+  require inside.size >= 2, kept.is_pair(inside[0], inside[1])
+  require every point in other { point < kept.point_count }
+  claim kept.locks(inside + other) == whole.has_all(other)
+
+  prove if whole.has_all(other) { whole.has_all(inside + other) }
+  prove every group: Group {
+    if kept.is_rigid(group) and group.has_all(inside + other) { whole.has_all(other) }
+  } by {
+    prove group.has_all(inside) and group.has_all(other)
+    two_points(whole.overlap(group), kept.point_count, inside[0], inside[1])
+    rigid_groups_merge(kept, whole, group)
+    prove whole.union(group).has_all(other)
+      and whole.union(group).has(a)
+      and whole.union(group).has(b)
+  }
+}

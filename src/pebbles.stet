@@ -4,7 +4,6 @@
 // Each point starts with two pebbles, for its two freedoms. A distance is an edge, which points
 // away from the end that paid a pebble for it. By Laman's theorem, a new distance is independent of
 // the others just when four pebbles can be gathered on its two ends.
-import graph
 import ./laman { Distance, Framework, Group }
 
 part pebbles_proofs
@@ -78,14 +77,74 @@ pub fn Game.hold_apart(edit self, a: Size, b: Size) -> Bool {
 
 // Flags each point that can move while `a` and `b`, which have been held apart, stay still.
 pub fn Game.moving_against(edit self, a: Size, b: Size) -> List<Bool> {
-  if @gather(a, b) != freedoms_of_a_body { panic("the two points aren't held apart") }
+  require a != b
+  claim @kept == old @kept and result.size == @kept.point_count
+  claim @kept.is_largest_rigid(laman.unflagged(result), a, b)
 
-  var holders = List<Int>()
-  for point in 0..@edges_from.size {
-    if point != a and point != b and @pebbles_on(point) > 0 { holders.push(point) }
+  if @gather(a, b) != freedoms_of_a_body { panic("the two points aren't held apart") }
+  is_moving = reaching_pebbles(@edges_from, a, b)
+  proof trap_is_largest(@edges_from, @kept, is_moving, a, b)
+  is_moving
+}
+
+// Flags each point whose edges lead to a pebble that isn't on `a` or `b`.
+fn reaching_pebbles(edges_from: [List<Int>], a: Size, b: Size) -> List<Bool> {
+  proved require is_playable(edges_from)
+  claim is_outside_traps(edges_from, result, a, b)
+  claim is_spread(edges_from, result, [], a, b)
+
+  edges_to = turned_around(edges_from)
+  var is_flagged = List.filled(edges_from.size, false), waiting = List<Int>()
+  for point, edges in edges_from {
+    invariant is_outside_traps(edges_from, is_flagged, a, b)
+    invariant every other, flag in is_flagged {
+      flag == waiting.has(other)
+        and flag == (other < point and other != a and other != b and edges_from[other].size < 2)
+    }
+
+    invariant every other in waiting { 0 <= other < edges_from.size }
+
+    if point != a and point != b and edges.size < freedoms_of_a_point {
+      is_flagged[point] = true
+      waiting.push(point)
+    }
   }
 
-  graph.Graph.of_lists(@edges_from).reversed().reached(holders)
+  while waiting.pop() is some(far) {
+    invariant is_outside_traps(edges_from, is_flagged, a, b)
+    invariant is_spread(edges_from, is_flagged, waiting, a, b)
+
+    for at, near in edges_to[far] {
+      invariant is_outside_traps(edges_from, is_flagged, a, b)
+      invariant is_spread(edges_from, is_flagged, waiting + [far], a, b)
+      invariant every earlier in 0..at { is_flagged[edges_to[far][earlier]] }
+
+      if is_flagged[near] { continue }
+      is_flagged[near] = true
+      waiting.push(near)
+    }
+  }
+
+  is_flagged
+}
+
+fn turned_around(edges_from: [List<Int>]) -> List<List<Int>> {
+  proved require is_playable(edges_from)
+  claim result.size == edges_from.size
+  claim every far, edges in result {
+    every near in edges { 0 <= near < edges_from.size and edges_from[near].has(far) }
+  }
+
+  claim every near, edges in edges_from {
+    every far in edges { result[far].has(near) }
+  }
+
+  var edges_to = List.filled(edges_from.size, List<Int>())
+  for near, edges in edges_from {
+    for far in edges { edges_to[far].push(near) }
+  }
+
+  edges_to
 }
 
 fn Game.pebbles_on(self, point: Int) -> Int { freedoms_of_a_point - @edges_from[point].size }

@@ -95,3 +95,93 @@ proof fn slack_of_trap(edges_from: [List<Int>], group: Group, a: Int, b: Int) {
         + (if b < end { 2 - edges_from[b].size } else { 0 })
   }
 }
+
+// No flagged point is in a trap.
+spec fn is_outside_traps(edges_from: [List<Int>], is_flagged: [Bool], a: Int, b: Int) -> Bool {
+  is_flagged.size == edges_from.size and every group: Group {
+    if is_trapped(edges_from, group, a, b) {
+      every point, flag in is_flagged { not (flag and group.has(point)) }
+    }
+  }
+}
+
+// The other pebbles are flagged, and flags have spread back along each edge whose far end isn't
+// still waiting.
+spec fn is_spread(
+  edges_from: [List<Int>],
+  is_flagged: [Bool],
+  waiting: [Int],
+  a: Int,
+  b: Int,
+) -> Bool {
+  is_flagged.size == edges_from.size
+    and every point in waiting { 0 <= point < is_flagged.size and is_flagged[point] }
+    and every near, edges in edges_from {
+      is_flagged[near]
+        or ((near == a or near == b or edges.size == 2) and every far in edges {
+          (0 <= far < is_flagged.size and not is_flagged[far]) or waiting.has(far)
+        })
+    }
+}
+
+proof fn slack_of_three(edges_from: [List<Int>], group: Group, a: Int, b: Int, c: Int) {
+  require is_playable(edges_from), a != b, b != c, c != a
+  require 0 <= a < edges_from.size, 0 <= b < edges_from.size, 0 <= c < edges_from.size
+  claim slack(edges_from, group)
+    >= slack_at(edges_from, group, a)
+      + slack_at(edges_from, group, b)
+      + slack_at(edges_from, group, c)
+
+  prove every end in 0..=edges_from.size {
+    slack_below(edges_from, group, end)
+      >= (if a < end { slack_at(edges_from, group, a) } else { 0 })
+        + (if b < end { slack_at(edges_from, group, b) } else { 0 })
+        + (if c < end { slack_at(edges_from, group, c) } else { 0 })
+  }
+}
+
+// With three pebbles on `a` and `b`, a rigid group around them has no slack to spare.
+proof fn rigid_is_trapped(edges_from: [List<Int>], group: Group, a: Int, b: Int) {
+  require is_playable(edges_from), a != b, 0 <= a < edges_from.size, 0 <= b < edges_from.size
+  require edges_from[a].size + edges_from[b].size == 1
+  require group.has(a), group.has(b), slack(edges_from, group) == 3
+  claim is_trapped(edges_from, group, a, b)
+
+  slack_of_two(edges_from, group, a, b)
+  prove every point, edges in edges_from {
+    if group.has(point) {
+      (point == a or point == b or edges.size == 2)
+        and edges.count(far => group.has(far)) == edges.size
+    }
+  } by {
+    if point != a and point != b { slack_of_three(edges_from, group, a, b, point) }
+  }
+}
+
+proof fn trap_is_largest(
+  edges_from: [List<Int>],
+  kept: Framework,
+  is_flagged: [Bool],
+  a: Int,
+  b: Int,
+) {
+  require is_playable(edges_from), kept.point_count == edges_from.size, kept.is_pair(a, b)
+  require every group: Group { slack(edges_from, group) == kept.freedoms(group) }
+  require edges_from[a].size + edges_from[b].size == 1, kept.holds_apart(a, b)
+  require is_outside_traps(edges_from, is_flagged, a, b),
+    is_spread(edges_from, is_flagged, [], a, b)
+  claim kept.is_largest_rigid(laman.unflagged(is_flagged), a, b)
+
+  prove every group: Group {
+    if kept.is_rigid(group) and group.has(a) and group.has(b) {
+      is_trapped(edges_from, group, a, b)
+    }
+  } by {
+    rigid_is_trapped(edges_from, group, a, b)
+  }
+
+  still = laman.unflagged(is_flagged)
+  prove is_trapped(edges_from, still, a, b)
+  slack_of_trap(edges_from, still, a, b)
+  laman.two_points(still, kept.point_count, a, b)
+}

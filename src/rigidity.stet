@@ -1,4 +1,5 @@
 // What the pebble game says about a mechanism whose pins are in general positions.
+import ./laman { Framework }
 import ./mechanism { Mechanism }
 import ./pebbles { Game }
 import ./skeleton { Skeleton }
@@ -13,13 +14,43 @@ pub data Rigidity {
   surplus: List<Size>,      // Any or all of these could be left out.
 }
 
+// Each link in the piece is locked to just the links in it.
+pub spec fn is_piece(piece: [Size], skeleton: Skeleton, basis: Framework) -> Bool {
+  every link in piece {
+    link < skeleton.bodies.size and every other, body in skeleton.bodies {
+      piece.has(other) == basis.locks(skeleton.bodies[link] + body)
+    }
+  }
+}
+
+pub spec fn are_pieces(pieces: [List<Size>], skeleton: Skeleton, basis: Framework) -> Bool {
+  every piece in pieces { is_piece(piece, skeleton, basis) }
+    and every link in 0..skeleton.bodies.size {
+      any piece in pieces { piece.has(link) }
+    }
+}
+
+pub spec fn are_disjoint(pieces: [List<Size>]) -> Bool {
+  every at, piece in pieces {
+    every earlier in 0..at {
+      every link in piece { not pieces[earlier].has(link) }
+    }
+  }
+}
+
 // Gruebler's count of the motions is too low by one for each redundant constraint.
 pub spec fn Rigidity.adds_up(self, mechanism: Mechanism) -> Bool {
   @motions == 3 * (mechanism.links.size - 1) - 2 * mechanism.all_joints() + @redundant_constraints
 }
 
 pub fn analyze(mechanism: Mechanism) -> Rigidity {
-  claim Skeleton.of(mechanism).has_motions(result.motions, [])
+  spec points = Skeleton.of(mechanism)
+  claim points.has_motions(result.motions, [])
+  claim any basis: Framework {
+    points.has_basis(basis, []) and are_pieces(result.pieces, points, basis)
+  }
+
+  claim are_disjoint(result.pieces) and result.pieces[0].has(mechanism.fixed)
   claim result.adds_up(mechanism)
 
   skeleton = Skeleton.of(mechanism)
@@ -47,14 +78,37 @@ pub fn Rigidity.clusters(self) -> List<List<Size>> { @pieces.filter(piece => pie
 fn motions_left(game: Game) -> Int { game.free_pebbles() - pebbles.freedoms_of_a_body }
 
 fn rigid_pieces(skeleton: Skeleton, edit game: Game, fixed: Size) -> List<List<Size>> {
+  proved require game.kept.point_count == skeleton.point_count
+  proved require every body in skeleton.bodies { game.kept.locks(body) }
+  claim game.kept == old game.kept and game.refused == old game.refused
+  claim are_pieces(result, skeleton, game.kept) and are_disjoint(result)
+  claim result.size > 0 and result[0].has(fixed)
+
   var pieces = List<List<Size>>(), is_placed = List.filled(skeleton.bodies.size, false)
   var next: Size? = fixed
   while next is some(held) {
-    is_moving = game.moving_against(skeleton.bodies[held][0], skeleton.bodies[held][1])
-    var piece = List<Size>()
-    for link, body in skeleton.bodies {
-      if body.any(point => is_moving[point]) { continue }
-      piece.push(link)
+    invariant game.kept == old game.kept and game.refused == old game.refused
+    invariant is_placed.size == skeleton.bodies.size
+    invariant every link, flag in is_placed {
+      flag == any piece in pieces { piece.has(link) }
+    }
+
+    invariant every piece in pieces { is_piece(piece, skeleton, game.kept) }
+    invariant are_disjoint(pieces)
+    invariant if pieces.is_empty() {
+      next == fixed
+    } else {
+      pieces[0].has(fixed) and next == is_placed.find(false)
+    }
+
+    piece = piece_of(held, skeleton, edit game)
+    spec was_placed = is_placed
+    for at, link in piece {
+      invariant is_placed.size == was_placed.size
+      invariant every other, flag in is_placed {
+        flag == (was_placed[other] or piece[..at].has(other))
+      }
+
       is_placed[link] = true
     }
 
@@ -63,6 +117,34 @@ fn rigid_pieces(skeleton: Skeleton, edit game: Game, fixed: Size) -> List<List<S
   }
 
   pieces
+}
+
+fn piece_of(held: Size, skeleton: Skeleton, edit game: Game) -> List<Size> {
+  proved require game.kept.point_count == skeleton.point_count
+  proved require every body in skeleton.bodies { game.kept.locks(body) }
+  claim game.kept == old game.kept and game.refused == old game.refused
+  claim result.has(held) and is_piece(result, skeleton, game.kept)
+
+  (a, b) = (skeleton.bodies[held][0], skeleton.bodies[held][1])
+  is_moving = game.moving_against(a, b)
+  spec still = laman.unflagged(is_moving)
+  var piece = List<Size>()
+  for link, body in skeleton.bodies {
+    invariant every placed in piece { placed < link }
+    invariant every done in 0..link { piece.has(done) == still.has_all(skeleton.bodies[done]) }
+
+    if not body.any(point => is_moving[point]) { piece.push(link) }
+  }
+
+  prove every link in piece {
+    every other, body in skeleton.bodies {
+      piece.has(other) == game.kept.locks(skeleton.bodies[link] + body)
+    }
+  } by {
+    laman.locked_just_to_largest(game.kept, still, a, b, skeleton.bodies[link], body)
+  }
+
+  piece
 }
 
 // Leaves out links while that frees nothing. It starts from the last, since a brace is usually
