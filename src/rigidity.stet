@@ -4,15 +4,20 @@ import ./mechanism { Mechanism }
 import ./pebbles { Game }
 import ./skeleton { Skeleton }
 
-pub data Rigidity {
-  motions: Int,                 // with the fixed link held still
-  redundant_constraints: Size,  // the distances that the game refused
+pub type Rigidity {
+  pub readonly motions: Int,                 // with the fixed link held still
+  pub readonly redundant_constraints: Size,  // the distances that the game refused
   // Each piece lists links that can't move relative to one another, and every link is in just one.
   // The fixed link's piece is first.
-  pieces: List<List<Size>>,
-  dispensable: List<Size>,  // Any one of these links could be left out.
-  surplus: List<Size>,      // Any or all of these could be left out.
+  pub readonly pieces: List<List<Size>>,
+  pub readonly dispensable: List<Size>,  // Any one of these links could be left out.
+  pub readonly surplus: List<Size>,      // Any or all of these could be left out.
+  // What the game was played on, and the distances that it kept.
+  pub readonly skeleton: ProofOnly<Skeleton>,
+  pub readonly basis: ProofOnly<Framework>,
 }
+  claim @skeleton.has_motions(@motions, []) and @skeleton.has_basis(@basis, [])
+  claim are_pieces(@pieces, @skeleton, @basis) and are_disjoint(@pieces)
 
 // Each link in the piece is locked to just the links in it.
 pub spec fn is_piece(piece: [Size], skeleton: Skeleton, basis: Framework) -> Bool {
@@ -44,13 +49,7 @@ pub spec fn Rigidity.adds_up(self, mechanism: Mechanism) -> Bool {
 }
 
 pub fn analyze(mechanism: Mechanism) -> Rigidity {
-  spec points = Skeleton.of(mechanism)
-  claim points.has_motions(result.motions, [])
-  claim any basis: Framework {
-    points.has_basis(basis, []) and are_pieces(result.pieces, points, basis)
-  }
-
-  claim are_disjoint(result.pieces) and result.pieces[0].has(mechanism.fixed)
+  claim result.skeleton.stands_for(mechanism) and result.pieces[0].has(mechanism.fixed)
   claim result.adds_up(mechanism)
 
   skeleton = Skeleton.of(mechanism)
@@ -69,6 +68,8 @@ pub fn analyze(mechanism: Mechanism) -> Rigidity {
     pieces,
     dispensable,
     surplus: surplus_among(dispensable, skeleton, motions),
+    skeleton: proof_only(skeleton),
+    basis: proof_only(game.kept),
   }
 }
 

@@ -2,6 +2,7 @@
 // them.
 import colors { Color }
 import random { Rng }
+import ./rigidity { are_disjoint }
 
 // The first, a steel gray, is for the fixed link's piece.
 const palette: List<Color> = [
@@ -9,16 +10,19 @@ const palette: List<Color> = [
   "#c9a577", "#fbe9c0", "#d3e2ff",
 ].map(hex => colors.parse(hex) else panic("the palette is in hex"))
 
-// The shade of each link.
-pub fn of_links(pieces: [List<Size>], link_count: Size) -> List<Color> {
-  claim result.size == link_count
-  claim every a in 0..link_count {
-    every b in 0..link_count {
-      if result[a] == result[b] {
-        any piece in pieces { piece.has(a) and piece.has(b) }
-      }
+// Two links have the same shade just when they're in one piece.
+pub spec fn show_pieces(shades: [Color], pieces: [List<Size>]) -> Bool {
+  every a in 0..shades.size {
+    every b in 0..shades.size {
+      (shades[a] == shades[b]) == any piece in pieces { piece.has(a) and piece.has(b) }
     }
   }
+}
+
+// The shade of each link.
+pub fn of_links(pieces: [List<Size>], link_count: Size) -> List<Color> {
+  proved require are_disjoint(pieces)
+  claim result.size == link_count and show_pieces(result, pieces)
 
   shades = distinct_shades(pieces.size)
   List.filled_by(

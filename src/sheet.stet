@@ -28,6 +28,8 @@ table Style | size: F64 | weight: Str {
 type Page { width: F64, height: F64 = 0.0, body: List<Html> = [] }
 
 pub fn render(mechanism: Mechanism, found: Rigidity, seed: Int) -> Text {
+  proved require found.skeleton.stands_for(mechanism)
+
   compose(mechanism, found, Sketch.of(mechanism, found, seed))
 }
 

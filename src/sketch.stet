@@ -18,6 +18,16 @@ pub const outline_width = 1.6
 pub data Sketch { figure: Figure, positions: List<Vec>, shades: List<Color> }
 
 pub fn Sketch.of(mechanism: Mechanism, found: Rigidity, seed: Int) -> Sketch {
+  proved require found.skeleton.stands_for(mechanism)
+  claim result.shades.size == mechanism.links.size
+
+  // Two links have the same shade just when they're locked together.
+  claim every a, first in found.skeleton.bodies {
+    every b, second in found.skeleton.bodies {
+      (result.shades[a] == result.shades[b]) == found.basis.locks(first + second)
+    }
+  }
+
   figure = Figure.of(mechanism)
   points = layout.arrange(mechanism, figure, found.motions, bar_length(mechanism), seed)
   Sketch {
