@@ -18,6 +18,8 @@ pub type Rigidity {
 }
   claim @skeleton.has_motions(@motions, []) and @skeleton.has_basis(@basis, [])
   claim are_pieces(@pieces, @skeleton, @basis) and are_disjoint(@pieces)
+  claim every link in @dispensable { @skeleton.has_motions(@motions, [link]) }
+  claim can_spare(@surplus, @skeleton, @motions)
 
 // Each link in the piece is locked to just the links in it.
 pub spec fn is_piece(piece: [Size], skeleton: Skeleton, basis: Framework) -> Bool {
@@ -43,6 +45,13 @@ pub spec fn are_disjoint(pieces: [List<Size>]) -> Bool {
   }
 }
 
+// Leaving out any or all of these links leaves the motions as they are.
+pub spec fn can_spare(links: [Size], skeleton: Skeleton, motions: Int) -> Bool {
+  every left_out: List<Size> {
+    if every link in left_out { links.has(link) } { skeleton.has_motions(motions, left_out) }
+  }
+}
+
 // Gruebler's count of the motions is too low by one for each redundant constraint.
 pub spec fn Rigidity.adds_up(self, mechanism: Mechanism) -> Bool {
   @motions == 3 * (mechanism.links.size - 1) - 2 * mechanism.all_joints() + @redundant_constraints
@@ -51,6 +60,7 @@ pub spec fn Rigidity.adds_up(self, mechanism: Mechanism) -> Bool {
 pub fn analyze(mechanism: Mechanism) -> Rigidity {
   claim result.skeleton.stands_for(mechanism) and result.pieces[0].has(mechanism.fixed)
   claim result.adds_up(mechanism)
+  claim not result.dispensable.has(mechanism.fixed) and not result.surplus.has(mechanism.fixed)
 
   skeleton = Skeleton.of(mechanism)
   var game = skeleton.play()
@@ -59,9 +69,13 @@ pub fn analyze(mechanism: Mechanism) -> Rigidity {
 
   // A link that's locked to no other is all that holds its pins apart.
   locked = pieces.filter(piece => piece.size > 1).flat_map(piece => piece).sorted()
-  dispensable = locked.filter(
-    link => link != mechanism.fixed and motions_left(skeleton.play(Set.of([link]))) == motions
-  )
+  var dispensable = List<Size>()
+  for link in locked {
+    if link != mechanism.fixed and frees_nothing(Set.of([link]), skeleton, motions) {
+      dispensable.push(link)
+    }
+  }
+
   Rigidity {
     motions,
     redundant_constraints: game.refused,
@@ -151,11 +165,33 @@ fn piece_of(held: Size, skeleton: Skeleton, edit game: Game) -> List<Size> {
 // Leaves out links while that frees nothing. It starts from the last, since a brace is usually
 // listed after what it braces.
 fn surplus_among(dispensable: [Size], skeleton: Skeleton, motions: Int) -> List<Size> {
+  proved require skeleton.has_motions(motions, [])
+  claim can_spare(result, skeleton, motions)
+  claim every link in result { dispensable.has(link) }
+
   var left_out = Set<Size>()
   for link in reverse dispensable {
+    invariant can_spare(left_out.keys(), skeleton, motions)
+    invariant every spare in left_out { dispensable.has(spare) }
+
     left_out.add(link)
-    if motions_left(skeleton.play(left_out)) != motions { _ = left_out.swap_remove(link) }
+    if not frees_nothing(left_out, skeleton, motions) { _ = left_out.swap_remove(link) }
   }
 
   left_out.keys().sorted()
+}
+
+fn frees_nothing(left_out: Set<Size>, skeleton: Skeleton, motions: Int) -> Bool {
+  proved require skeleton.has_motions(motions, [])
+  claim if result { can_spare(left_out.keys(), skeleton, motions) }
+
+  game = skeleton.play(left_out)
+  prove if motions_left(game) == motions { can_spare(left_out.keys(), skeleton, motions) } by {
+    // The distances that were kept are still there if fewer links are left out.
+    prove every fewer: List<Size> {
+      if every link in fewer { left_out.keys().has(link) } { skeleton.has_basis(game.kept, fewer) }
+    }
+  }
+
+  motions_left(game) == motions
 }

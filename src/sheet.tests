@@ -36,6 +36,7 @@ fn expect_true_sheet(mechanism: Mechanism, document: Str) {
   sheet = read_sheet(document)
   expect sheet.links.size == mechanism.links.size and sheet.pins.size == mechanism.pin_names.size
   expect_true_shades(mechanism, sheet)
+  expect_safe_surplus(mechanism, sheet)
   expect_links_on_their_pins(mechanism, sheet)
   expect_ground_symbols(mechanism, sheet)
   expect_general_pose(mechanism, sheet)
@@ -63,6 +64,26 @@ fn expect_true_shades(mechanism: Mechanism, sheet: Reading) {
   }
 
   expect sheet.rows.filter_map(row => (try row.swatch, row.detail)).sorted() == expected.sorted()
+}
+
+// The bars that are dashed are the ones that are named, and taking the sheet's advice frees
+// nothing.
+fn expect_safe_surplus(mechanism: Mechanism, sheet: Reading) {
+  motions = model.motions(mechanism.links)
+  var dashed = List<Text>()
+  for index, link in mechanism.links {
+    if sheet.links[index].is_dashed { dashed.push(link.name) }
+  }
+
+  detail = sheet.detail("Surplus bars") else panic("a sheet has this row")
+  expect detail.starts_with(if dashed.is_empty() { "none" } else { "{dashed.join(", ")} (" })
+  expect model.motions(mechanism.links.filter(link => not dashed.has(link.name))) == motions
+
+  advice = sheet.detail("Or instead") else return
+  for name in advice.trim_prefix("leave out ").trim_prefix("just one of ").split_text(", ") {
+    others = mechanism.links.filter(link => link.name != name)
+    expect others.size == mechanism.links.size - 1 and model.motions(others) == motions
+  }
 }
 
 fn expect_links_on_their_pins(mechanism: Mechanism, sheet: Reading) {
