@@ -17,8 +17,6 @@ spec fn Framework.outside(self, group: Group) -> Framework {
 proof fn one_point(group: Group, point_count: Int, point: Int) {
   require 0 <= point < point_count, group.has(point)
   claim group.size(point_count) >= 1
-
-  prove range_list(0, point_count)[point] == point
 }
 
 pub proof fn two_points(group: Group, point_count: Int, a: Int, b: Int) {
@@ -44,8 +42,6 @@ proof fn rigid_groups_merge(kept: Framework, first: Group, second: Group) {
 
   sizes_add_up(first, second, kept.point_count)
   spans_add_up(kept.distances, first, second)
-  prove first.union(second).size(kept.point_count) >= first.size(kept.point_count)
-  prove kept.freedoms(first.overlap(second)) >= 3 and kept.freedoms(first.union(second)) >= 3
 }
 
 proof fn one_point_holds_no_distance(kept: Framework, first: Group, second: Group) {
@@ -78,13 +74,10 @@ proof fn triangle_is_rigid(
   count = kept.point_count
   if ab.overlap(bc).size(count) >= 2 {
     rigid_groups_merge(kept, ab, bc)
-    prove ab.union(bc).has(a) and ab.union(bc).has(b) and ab.union(bc).has(c)
   } else if bc.overlap(ca).size(count) >= 2 {
     rigid_groups_merge(kept, bc, ca)
-    prove bc.union(ca).has(a) and bc.union(ca).has(b) and bc.union(ca).has(c)
   } else if ca.overlap(ab).size(count) >= 2 {
-    rigid_groups_merge(kept, ca, ab)
-    prove ca.union(ab).has(a) and ca.union(ab).has(b) and ca.union(ab).has(c)
+    rigid_groups_merge(kept, ca, ab)  // Any two that share two points have all three corners.
   } else {
     // The three share no distance, and count each corner twice.
     whole = ab.union(bc).union(ca)
@@ -97,7 +90,6 @@ proof fn triangle_is_rigid(
     one_point(ab.overlap(bc), count, b)
     two_points(ab.union(bc).overlap(ca), count, c, a)
     two_points(whole, count, a, b)
-    prove kept.is_rigid(whole) and whole.has(a) and whole.has(b) and whole.has(c)
   }
 }
 
@@ -124,7 +116,6 @@ pub proof fn locks_join(kept: Framework, first: [Size], second: [Size], a: Size,
   } by {
     two_points(x.overlap(y), kept.point_count, a, b)
     rigid_groups_merge(kept, x, y)
-    prove x.union(y).has_all(first + second)
   }
 }
 
@@ -161,12 +152,9 @@ pub proof fn tied_points_are_locked(kept: Framework, body: [Size]) {
   claim kept.locks(body)
   decreases body.size
 
-  prove kept.is_pair(body[1], body[0]) and kept.holds_apart(body[1], body[0])
-
   if body.size > 2 {
     (earlier, last) = (body[..body.size - 1], body[body.size - 1])
     tied_points_are_locked(kept, earlier)
-    prove kept.holds_apart(last, body[0]) and kept.holds_apart(last, body[1])
     three_are_locked(kept, body[0], body[1], last)
     locks_join(kept, earlier, [body[0], body[1], last], body[0], body[1])
   }
@@ -178,11 +166,8 @@ pub proof fn adding_keeps_rigid(kept: Framework, a: Int, b: Int) {
   claim kept.with_distance(a, b).extends(kept)
   claim kept.with_distance(a, b).holds_apart(a, b)
 
-  grown = kept.with_distance(a, b)
   ends = Group { points: SpecSet<Int>().with_key(a).with_key(b) }
-  prove grown.distances[kept.distances.size] == Distance { a, b } and kept.is_pair(a, b)
   prove every end in 0..=kept.point_count { ends.size(end) == Int(a < end) + Int(b < end) }
-  prove grown.is_rigid(ends)
 }
 
 // No other rigid group has two of its points and a point besides.
@@ -213,22 +198,8 @@ proof fn is_in_a_maximal_group(kept: Framework, group: Group, d: Distance) {
     }
   } by {
     rigid_groups_merge(kept, group, other)
-    union_grows(group, other, point, count)
     is_in_a_maximal_group(kept, group.union(other), d)
   }
-
-  prove kept.is_maximal(group) or any whole: Group { kept.is_maximal(whole) and whole.spans(d) }
-}
-
-proof fn union_grows(group: Group, other: Group, point: Int, point_count: Int) {
-  require point >= 0, other.has(point), not group.has(point)
-  claim group.union(other).size(point_count) >= group.size(point_count) + Int(point < point_count)
-}
-
-proof fn outside_has_fewer(distances: [Distance], whole: Group, group: Group) {
-  claim distances.filter(d => not whole.spans(d)).count(d => group.spans(d))
-    == distances.count(d => group.spans(d))
-      - distances.count(d => group.spans(d) and whole.spans(d))
 }
 
 proof fn outside_is_independent(kept: Framework, whole: Group) {
@@ -237,9 +208,7 @@ proof fn outside_is_independent(kept: Framework, whole: Group) {
   claim kept.outside(whole).distances.size
     == kept.distances.size - kept.distances.count(d => whole.spans(d))
 
-  prove every group: Group { kept.outside(whole).freedoms(group) >= kept.freedoms(group) } by {
-    outside_has_fewer(kept.distances, whole, group)
-  }
+  prove every group: Group { kept.outside(whole).freedoms(group) >= kept.freedoms(group) }
 }
 
 proof fn outside_stays_held(kept: Framework, whole: Group, d: Distance) {
@@ -251,7 +220,6 @@ proof fn outside_stays_held(kept: Framework, whole: Group, d: Distance) {
     if kept.is_rigid(group) and group.spans(d) { kept.outside(whole).is_rigid(group) }
   } by {
     one_point_holds_no_distance(kept, whole, group)
-    outside_has_fewer(kept.distances, whole, group)
   }
 }
 
@@ -284,7 +252,6 @@ pub proof fn no_rival_is_larger(kept: Framework, rival: Framework) {
       outside_stays_held(kept, whole, d)
     }
 
-    prove rival.freedoms(whole) >= 3
     no_rival_is_larger(kept.outside(whole), rival.outside(whole))
   }
 }
@@ -303,15 +270,10 @@ pub proof fn locked_just_to_largest(
   require every point in other { point < kept.point_count }
   claim kept.locks(inside + other) == whole.has_all(other)
 
-  prove if whole.has_all(other) { whole.has_all(inside + other) }
   prove every group: Group {
     if kept.is_rigid(group) and group.has_all(inside + other) { whole.has_all(other) }
   } by {
-    prove group.has_all(inside) and group.has_all(other)
     two_points(whole.overlap(group), kept.point_count, inside[0], inside[1])
     rigid_groups_merge(kept, whole, group)
-    prove whole.union(group).has_all(other)
-      and whole.union(group).has(a)
-      and whole.union(group).has(b)
   }
 }

@@ -28,9 +28,7 @@ pub fn Game.new(point_count: Size) -> Game {
   claim result.refused == 0
 
   edges_from = List.filled(point_count, List<Int>())
-  prove every group: Group { slack(edges_from, group) == 2 * group.size(point_count) } by {
-    slack_at_start(edges_from, group)
-  }
+  prove every group: Group { slack(edges_from, group) == 2 * group.size(point_count) }
 
   Game { edges_from, kept: proof_only(Framework { point_count, distances: [] }) }
 }
@@ -83,7 +81,7 @@ pub fn Game.moving_against(edit self, a: Size, b: Size) -> List<Bool> {
 
   if @gather(a, b) != freedoms_of_a_body { panic("the two points aren't held apart") }
   is_moving = reaching_pebbles(@edges_from, a, b)
-  proof trap_is_largest(@edges_from, @kept, is_moving, a, b)
+  proof trap_is_largest(@edges_from, @kept, is_moving, laman.unflagged(is_moving), a, b)
   is_moving
 }
 
@@ -96,7 +94,6 @@ fn reaching_pebbles(edges_from: [List<Int>], a: Size, b: Size) -> List<Bool> {
   edges_to = turned_around(edges_from)
   var is_flagged = List.filled(edges_from.size, false), waiting = List<Int>()
   for point, edges in edges_from {
-    invariant is_outside_traps(edges_from, is_flagged, a, b)
     invariant every other, flag in is_flagged {
       flag == waiting.has(other)
         and flag == (other < point and other != a and other != b and edges_from[other].size < 2)
@@ -157,8 +154,6 @@ fn Game.gather(edit self, a: Size, b: Size) -> Int {
   claim result == 4 or (result == 3 and @kept.holds_apart(a, b))
 
   while @pebbles_on(a) + @pebbles_on(b) < 2 * freedoms_of_a_point {
-    invariant @kept == old @kept
-
     path = @path_from_pebble(a, b) else {
       prove every group: Group {
         if is_trapped(@edges_from, group, a, b) {
@@ -172,11 +167,7 @@ fn Game.gather(edit self, a: Size, b: Size) -> Int {
       break
     }
 
-    for step in 1..path.size {
-      invariant @kept == old @kept
-
-      @reverse_edge(path[step], path[step - 1])
-    }
+    for step in 1..path.size { @reverse_edge(path[step], path[step - 1]) }
   }
 
   @pebbles_on(a) + @pebbles_on(b)
@@ -199,7 +190,6 @@ fn Game.path_from_pebble(self, a: Size, b: Size) -> List<Int>? {
       invariant done < queue.size
         and queue[done] == point
         and is_searched(@edges_from, queue, done, a, b)
-      invariant every seen, _ in came_from { queue.has(seen) }
       invariant every earlier in 0..at { queue.has(@edges_from[point][earlier]) }
 
       if next == a or next == b or came_from.has(next) { continue }

@@ -45,15 +45,6 @@ spec fn is_searched(edges_from: [List<Int>], queue: [Int], done: Int, a: Int, b:
   }
 }
 
-proof fn slack_at_start(edges_from: [List<Int>], group: Group) {
-  require every edges in edges_from { edges.size == 0 }
-  claim slack(edges_from, group) == 2 * group.size(edges_from.size)
-
-  prove every end in 0..=edges_from.size {
-    slack_below(edges_from, group, end) == 2 * group.size(end)
-  }
-}
-
 proof fn slack_after_change(before: [List<Int>], after: [List<Int>], group: Group, changed: Int) {
   require before.size == after.size, 0 <= changed < before.size
   require every point in 0..before.size { point == changed or before[point] == after[point] }
@@ -83,11 +74,6 @@ proof fn slack_of_trap(edges_from: [List<Int>], group: Group, a: Int, b: Int) {
   require is_trapped(edges_from, group, a, b), a != b
   require 0 <= a < edges_from.size, 0 <= b < edges_from.size
   claim slack(edges_from, group) == 4 - edges_from[a].size - edges_from[b].size
-
-  prove every point in 0..edges_from.size {
-    slack_at(edges_from, group, point)
-      == if point == a or point == b { 2 - edges_from[point].size } else { 0 }
-  }
 
   prove every end in 0..=edges_from.size {
     slack_below(edges_from, group, end)
@@ -162,6 +148,7 @@ proof fn trap_is_largest(
   edges_from: [List<Int>],
   kept: Framework,
   is_flagged: [Bool],
+  still: Group,
   a: Int,
   b: Int,
 ) {
@@ -170,7 +157,8 @@ proof fn trap_is_largest(
   require edges_from[a].size + edges_from[b].size == 1, kept.holds_apart(a, b)
   require is_outside_traps(edges_from, is_flagged, a, b),
     is_spread(edges_from, is_flagged, [], a, b)
-  claim kept.is_largest_rigid(laman.unflagged(is_flagged), a, b)
+  require every point, flag in is_flagged { still.has(point) == not flag }
+  claim kept.is_largest_rigid(still, a, b)
 
   prove every group: Group {
     if kept.is_rigid(group) and group.has(a) and group.has(b) {
@@ -180,8 +168,8 @@ proof fn trap_is_largest(
     rigid_is_trapped(edges_from, group, a, b)
   }
 
-  still = laman.unflagged(is_flagged)
   prove is_trapped(edges_from, still, a, b)
+
   slack_of_trap(edges_from, still, a, b)
   laman.two_points(still, kept.point_count, a, b)
 }

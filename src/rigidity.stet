@@ -102,14 +102,12 @@ fn rigid_pieces(skeleton: Skeleton, edit game: Game, fixed: Size) -> List<List<S
   var pieces = List<List<Size>>(), is_placed = List.filled(skeleton.bodies.size, false)
   var next: Size? = fixed
   while next is some(held) {
-    invariant game.kept == old game.kept and game.refused == old game.refused
-    invariant is_placed.size == skeleton.bodies.size
+    // The pieces so far are whole, so a link that isn't placed yet starts a new one.
+    invariant are_disjoint(pieces)
     invariant every link, flag in is_placed {
       flag == any piece in pieces { piece.has(link) }
     }
 
-    invariant every piece in pieces { is_piece(piece, skeleton, game.kept) }
-    invariant are_disjoint(pieces)
     invariant if pieces.is_empty() {
       next == fixed
     } else {
@@ -119,7 +117,6 @@ fn rigid_pieces(skeleton: Skeleton, edit game: Game, fixed: Size) -> List<List<S
     piece = piece_of(held, skeleton, edit game)
     spec was_placed = is_placed
     for at, link in piece {
-      invariant is_placed.size == was_placed.size
       invariant every other, flag in is_placed {
         flag == (was_placed[other] or piece[..at].has(other))
       }

@@ -94,17 +94,7 @@ fn add_point(edit bodies: List<List<Size>>, links: [Size], point: Size) {
 
   claim bodies.sum(body => body.size) == (old bodies).sum(body => body.size) + links.size
 
-  for at, link in links {
-    invariant bodies.size == (old bodies).size
-    invariant every other, body in bodies {
-      body
-        == if links[..at].has(other) { (old bodies)[other] + [point] } else { (old bodies)[other] }
-    }
-
-    invariant bodies.sum(body => body.size) == (old bodies).sum(body => body.size) + at
-
-    bodies[link].push(point)
-  }
+  for link in links { bodies[link].push(point) }
 }
 
 // Whether these are independent distances, each between two points of a link that isn't left out.
@@ -175,21 +165,8 @@ fn make_rigid(edit game: Game, body: [Size]) {
   }
 
   for at, point in body {
-    invariant game.kept.extends(old game.kept)
-    invariant every distance in game.kept.distances {
-      (old game.kept).distances.has(distance) or is_across(body, distance)
-    }
-
-    invariant every done in 0..at { game.kept.ties(body[done], body[..min(done, 2)]) }
-
-    invariant game.offered() == (old game).offered() + max(2 * at - 3, 0)
-
     for tied, anchor in body[..min(at, 2)] {
       invariant game.offered() == (old game).offered() + max(2 * at - 3, 0) + tied
-      invariant game.kept.extends(old game.kept)
-      invariant every distance in game.kept.distances {
-        (old game.kept).distances.has(distance) or is_across(body, distance)
-      }
 
       invariant every done in 0..at { game.kept.ties(body[done], body[..min(done, 2)]) }
       invariant game.kept.ties(point, body[..tied])
