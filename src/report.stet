@@ -19,7 +19,9 @@ pub fn Report.of(mechanism: Mechanism, found: Rigidity) -> Report {
   spec joints = mechanism.joint_count()
   spec links = mechanism.links.size
   claim result.findings.size >= 3
-  claim result.findings[1].heading == "Joints" and result.findings[1].detail.starts_with("{joints}")
+  claim result.findings[1].heading == "Joints"
+    and (result.findings[1].detail == "{joints}"
+      or result.findings[1].detail.starts_with("{joints} ("))
   claim result.findings[2].heading == "Motions"
     and result.findings[2].detail
       == "3 x ({links} - 1) - 2 x {joints} + {found.redundant_constraints} redundant = {found.motions}"
