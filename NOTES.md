@@ -36,6 +36,7 @@
 - The fixed link is drawn as a hatched beam, with a pedestal under each of its pins. Its shade is gray.
 - A link with one pin is drawn with a free end. A bar that another link would hide is drawn bent, and
   such a plate gets an extra corner.
+- A pin counts as drawn over a link, for the "Not joints" line, as soon as their outlines touch.
 - Shades never repeat, but beyond about forty pieces some look alike, so clusters are also listed by
   name.
 - The same list and seed always give the same sheet.

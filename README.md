@@ -45,25 +45,47 @@ as does the shell's own `> list`.
 
 The exit code is 0 whether or not the linkage moves, 1 for a mistake in the list, 2 for wrong
 arguments or a list that can't be read, and 3 if the output can't be written. A sheet of thirty links
-takes about a second. One of 1,500 can take half a minute, and is less tidy.
+takes about a second. One of 1,500 can take a minute, and is less tidy.
 
 ## How far you can trust it
 
-**Proved**
-- A pin makes one joint for each link after its first, so three links make two.
-- Two links are given the same shade only if they were found to be one rigid piece. Finding the
-  pieces is only tested.
+**Proved**, for every list that gets an answer
+
+The first three take Laman's theorem on trust. It says that for pins in general positions, rigidity
+comes down to counting pins and distances. The proofs show that the program does that count exactly
+(src/laman.stet states it), and stop short of the geometry.
+- The number of motions is the one that the count gives for your links and pins.
+- Two links are put in one cluster, and given the same shade, just when the count says that they're
+  locked together.
+- Leaving out any or all of the surplus bars leaves the number of motions as it is. So does leaving out
+  any one of the other choices. The fixed link is never among them. That no spare bar is missed is only
+  tested.
+- A pin makes one joint for each link after its first, so three links make two. The Joints and Motions
+  lines are given the total over all the pins.
+- The Motions line adds up, though the joints, the motions and the redundant constraints are each
+  counted separately.
 - In the positions that are chosen, pins are at least 40 pixels apart and no three are exactly in
   line.
-- The only file that's written is the sheet, at the very path that was checked and found not to be the
-  file of the list that was read. Identifying a list that's given with `<` is only tested.
+- A file is written only at the very path that was checked. If you name your list, a path that leads
+  to the same file fails that check. That the list is the one that you named, and the check on a list
+  that's given with `<`, are only tested. A pipe isn't protected at all (see above).
 
 **Checked for every sheet**
-- The rigidity matrix of the pose that's drawn gives just the motions that the pebble game counted.
+- The velocity equations of the pose that's chosen give just the motions that the pebble game counted.
+  They share no code with the game. If no such pose is found, the program stops and saves nothing.
 
 **Only tested**
-- Motions, clusters and surplus bars agree with textbook linkages, and with a separate model that
-  solves the velocity equations of hundreds of random mechanisms.
-- The SVG is well formed, shows those shades and positions, and warns of special dimensions.
+- Reading your list, and that the program finishes.
+- The counts agree with the geometry: with textbook linkages, and with a separate model that solves the
+  velocity equations of 1,500 small random mechanisms and 100 of up to 80 links.
+- The report's wording, and all that turns the results into SVG. Some 300 random sheets are read back,
+  most with their pins scattered at random, to see that:
+  - the fills, and each cluster's swatch and names, match the model's pieces
+  - the dashed bars are the surplus ones, and the model can do without them
+  - each link covers its own pins, and each fixed pin stands on a ground symbol
+  - the "Not joints" line names each pin that's drawn over a link that it doesn't join, and none that's
+    more than 3 pixels clear
+  - the pose isn't degenerate, and the sheet warns of special dimensions.
+- The SVG is well formed, up to a thousand links.
 - The usual linkages come out clear, with no crossed links or crossed names. Others may have
-  crossings. If a pin is drawn over a link that it doesn't join, the sheet says so.
+  crossings.
