@@ -63,6 +63,15 @@ test "the list is never overwritten by its sheet" with scenarios {
   })
 }
 
+test "nor is a list that's piped in" with scenarios {
+  with_tool(() => {
+    before = read_file("gate") else panic("the scene has this file")
+    piped = run_command("- -o gate", input: before)
+    expect read_file("gate") == before
+    expect piped.exit_code == 2 and piped.stdout == ""
+  })
+}
+
 test "a sheet that can't be saved exits with 3" with scenarios {
   with_tool(() => {
     expect run_command("gate -o barn/gate.svg") == CommandResult {

@@ -32,3 +32,7 @@ cp gate copy
 "$PROGRAM" gate -o copy > /dev/null
 cmp copy gate.svg
 cmp gate original
+
+# A script has read the title before it hands the list on.
+{ read -r _; "$PROGRAM" - -o gate > /dev/null 2>&1 || true; } < gate
+cmp gate original
