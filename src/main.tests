@@ -1,5 +1,5 @@
 // These run the real main on a simulated machine.
-import server/scenarios { CommandResult, read_file, run_command }
+import server/scenarios { CommandResult, read_file, read_file_bytes, run_command, write_file }
 import ./samples { listing_of }
 
 fn with_tool(scene: fn()) {
@@ -69,6 +69,29 @@ test "nor is a list that's piped in" with scenarios {
     piped = run_command("- -o gate", input: before)
     expect read_file("gate") == before
     expect piped.exit_code == 2 and piped.stdout == ""
+  })
+}
+
+// Any file might be what a pipe's list was made from, even one that isn't a list by itself.
+test "a piped list's sheet replaces only an empty file or a sheet" (had: List<u8>) with scenarios {
+  with_tool(() => {
+    write_file("out", had)
+    exit_code = run_command("- -o out", input: listing_of("A")).exit_code
+    sheet = run_command("- -o -", input: listing_of("A")).stdout
+    if had.is_empty() or had.starts_with("<svg ") {
+      expect exit_code == 0 and read_file("out") == sheet
+    } else {
+      expect exit_code == 2 and read_file_bytes("out") == had
+    }
+  })
+}
+
+test "a piped list's sheet can be saved, and then saved again" with scenarios {
+  with_tool(() => {
+    for input in [listing_of("A"), listing_of("AB")] {
+      expect run_command("- -o out", input: input).exit_code == 0
+      expect read_file("out") == run_command("- -o -", input: input).stdout
+    }
   })
 }
 

@@ -33,6 +33,24 @@ cp gate copy
 cmp copy gate.svg
 cmp gate original
 
-# A script has read the title before it hands the list on.
-{ read -r _; "$PROGRAM" - -o gate > /dev/null 2>&1 || true; } < gate
-cmp gate original
+# However the list arrives, and whichever of its names -o has, it's kept.
+for out in gate ./gate "$PWD/gate" shortcut twin; do
+  for command in \
+    '"$PROGRAM" gate -o "$1"' \
+    '"$PROGRAM" - -o "$1" < gate' \
+    '"$PROGRAM" - -o "$1" <> gate' \
+    '"$PROGRAM" /dev/fd/3 -o "$1" 3< gate' \
+    '{ read -r _; "$PROGRAM" - -o "$1"; } < gate' \
+    'cat gate | "$PROGRAM" - -o "$1"' \
+    'cat gate | "$PROGRAM" /dev/stdin -o "$1"' \
+    'cat gate | "$PROGRAM" /dev/fd/3 -o "$1" 3<&0' \
+    'grep -v rod gate | "$PROGRAM" - -o "$1"'
+  do
+    code=0
+    sh -c "$command" sh "$out" > /dev/null 2> error || code=$?
+    if ! { [ "$code" = 2 ] && grep -q 'overwrite the list' error && cmp gate original; }; then
+      echo "$command wasn't refused for $out"
+      exit 1
+    fi
+  done
+done
