@@ -19,9 +19,7 @@
 5. The sketch is never degenerate: no pins on top of each other, no three in a line, and no pose
    that has more motions than were counted.
 6. Every sheet warns me that special dimensions, such as parallel bars, may behave differently.
-7. My list of links is never overwritten by its sketch, if I name the list or give it with `<`. The
-   program can't know where a pipe's text came from, so `cat list | tmp/main - -o list` does replace
-   it. Nor can it stop the shell's own `> list`.
+7. My list of links is never overwritten by `-o`, whether I name it, pipe it or give it with `<`.
 
 ## Other rules
 - Names are case-sensitive. A link's name may have spaces but no colon. Pins are separated by spaces
@@ -39,4 +37,6 @@
 - A pin counts as drawn over a link, for the "Not joints" line, as soon as their outlines touch.
 - Shades never repeat, but beyond about forty pieces some look alike, so clusters are also listed by
   name.
+- A list that's given with `<>`, or with `<` after some of it was read, is treated as piped. An earlier
+  sheet is any file that begins with `<svg `.
 - The same list and seed always give the same sheet.

@@ -39,9 +39,9 @@ The Motions line is Gruebler's formula, plus the constraints that the pebble gam
 There are no sliders: leave a ram out to see what it has to drive, or list it as a bar to see whether
 it holds.
 
-`-o` refuses to replace the list that you named or gave with `<`, by any of that file's names. It
-can't know where a pipe's text came from, so **`cat list | tmp/main - -o list` does replace the list**,
-as does the shell's own `> list`.
+`-o` refuses to replace your list, by any of that file's names. If the list comes through a pipe, any
+file might be its source, so `-o` then replaces only an empty file or an earlier sheet. Nothing can
+stop the shell's own `> list`.
 
 The exit code is 0 whether or not the linkage moves, 1 for a mistake in the list, 2 for wrong
 arguments or a list that can't be read, and 3 if the output can't be written. A sheet of thirty links
@@ -68,7 +68,7 @@ comes down to counting pins and distances. The proofs show that the program does
   line.
 - A file is written only at the very path that was checked. If you name your list, a path that leads
   to the same file fails that check. That the list is the one that you named, and the check on a list
-  that's given with `<`, are only tested. A pipe isn't protected at all (see above).
+  that's piped or given with `<`, are only tested.
 
 **Checked for every sheet**
 - The velocity equations of the pose that's chosen give just the motions that the pebble game counted.

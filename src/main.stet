@@ -29,8 +29,8 @@ Options is cli.Cli { file as "FILE", out as "-o --out SVG" }
 // A sheet is saved only at a path that was checked against the list that was read.
 claim before io.save_or_print(saved, _) {
   any read_input(_) returned listed {
-    any would_overwrite(input, checked) returned clashes {
-      not clashes and identical(input, listed) and identical(checked, saved)
+    any risk_to_list(input, checked) returned risk {
+      risk is none and identical(input, listed) and identical(checked, saved)
     }
   }
 }
@@ -41,7 +41,7 @@ fn stop(failure: Failure, message: Str) -> u8 {
   io.report(failure.exit_code, "linkage: {system.unquoted_line(message)}")
 }
 
-// `file` identifies where the bytes came from, unless that was a pipe or a terminal.
+// `file` is where the bytes came from. It's none unless that was named, or given whole with `<`.
 data Input { bytes: List<u8>, file: io.Stat? }
 
 fn read_input(path: Path?) -> Input {
@@ -57,20 +57,45 @@ fn read_input(path: Path?) -> Input {
   Input { bytes: redirected.read_all(), file: redirected.stat() }
 }
 
-fn would_overwrite(input: Input, out: Path?) -> Bool {
-  claim if succeeds and input.file is some(source) and out is some(path) {
+table Risk  | message: Str {
+  same_file | "--out would overwrite the list of links"
+  untraced  | "--out isn't an earlier sheet, so it might overwrite the list of links"
+}
+
+// A list that came through a pipe may have been made from any file but an empty one or a sheet.
+fn risk_to_list(input: Input, out: Path?) -> Risk? {
+  claim if succeeds and out is some(path) {
     any io.stat(asked) returned found {
-      identical(asked, path)
-        and result
-          == (found is some(target)
+      identical(asked, path) and match found {
+        none => result is none
+        some(target) => if input.file is some(source)
             and target.device == source.device
-            and target.inode == source.inode)
+            and target.inode == source.inode {
+          result is some(:same_file)
+        } else if input.file?.kind is some(:file) or target.kind is not :file or target.size == 0 {
+          result is none
+        } else {
+          any holds_sheet(opened) returned is_sheet {
+            identical(opened, path) and is_sheet == (result is none)
+          }
+        }
+      }
     }
   }
 
-  source = input.file else return false
-  path = out else return false
-  io.stat(path) is some(target) and target.is_same_file(source)
+  path = try out
+  target = try io.stat(path)
+  if input.file is some(source) {
+    if target.is_same_file(source) { return :same_file }
+    if source.kind is :file { return none }
+  }
+
+  if target.kind is not :file or target.size == 0 or holds_sheet(path) { none } else { :untraced }
+}
+
+fn holds_sheet(path: Path) -> Bool {
+  opening = "<svg "
+  io.open(path).read_exact(0, opening.size) is some(bytes) and bytes.starts_with(opening)
 }
 
 fn write_results(mechanism: Mechanism, options: Options) {
@@ -87,10 +112,8 @@ fn write_results(mechanism: Mechanism, options: Options) {
 fn main() -> u8 {
   options = cli.read<Options>("linkage") catch e { return cli.report(e) }
   input = read_input(options.file.path()) catch e { return stop(:bad_arguments, "{e}") }
-  clashes = would_overwrite(input, options.out?.path()) catch e { return stop(:output_lost, "{e}") }
-  if clashes {
-    return stop(:bad_arguments, "--out would overwrite the list of links")
-  }
+  risk = risk_to_list(input, options.out?.path()) catch e { return stop(:output_lost, "{e}") }
+  if risk is some(found) { return stop(:bad_arguments, found.message) }
 
   mechanism = listing.parse(input.bytes) catch mistake {
     return stop(:bad_listing, mistake.message())
