@@ -54,3 +54,6 @@ for out in gate ./gate "$PWD/gate" shortcut twin; do
     fi
   done
 done
+
+# Standard output gets just the sheet, even by another name than -.
+"$PROGRAM" gate -o /dev/stdout | cmp - gate.svg
