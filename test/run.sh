@@ -55,5 +55,19 @@ for out in gate ./gate "$PWD/gate" shortcut twin; do
   done
 done
 
-# Standard output gets just the sheet, even by another name than -.
-"$PROGRAM" gate -o /dev/stdout | cmp - gate.svg
+# Wherever the sheet goes, it arrives alone. Standard output gets the report unless it gets the sheet.
+ln -s /dev/stdout screen
+for out in - /dev/stdout /dev/fd/1 /dev/fd/3 screen; do
+  "$PROGRAM" gate -o "$out" 3>&1 | cmp - gate.svg
+  "$PROGRAM" gate -o "$out" > printed 3>&1
+  cmp printed gate.svg
+  cat gate | "$PROGRAM" - -o "$out" > printed 3>&1
+  cmp printed gate.svg
+done
+
+for out in /dev/stderr /dev/fd/3; do
+  "$PROGRAM" gate -o "$out" 2>&1 3>&1 > printed | cmp - gate.svg
+  cmp printed report
+  "$PROGRAM" gate -o "$out" 2> saved 3>&2 | cmp - report
+  cmp saved gate.svg
+done
