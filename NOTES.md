@@ -39,4 +39,5 @@
   name.
 - A list that's given with `<>`, or with `<` after some of it was read, is treated as piped. An earlier
   sheet is any file that begins with `<svg `.
+- `-o /dev/stdout`, or any other name for standard output, prints the sheet with no report, as `-o -` does.
 - The same list and seed always give the same sheet.

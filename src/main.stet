@@ -98,12 +98,18 @@ fn holds_sheet(path: Path) -> Bool {
   io.open(path).read_exact(0, opening.size) is some(bytes) and bytes.starts_with(opening)
 }
 
+fn is_stdout(out: Path?) -> Bool {
+  path = out else return true
+  io.is_same_file(path, "/dev/stdout")
+}
+
 fn write_results(mechanism: Mechanism, options: Options) {
   found = rigidity.analyze(mechanism)
   if options.out is some(out) {
     document = sheet.render(mechanism, found, options.seed)
+    is_printed = is_stdout(out.path())
     io.save_or_print(out.path(), add => add(document))
-    if out.path() is none { return }
+    if is_printed { return }
   }
 
   io.write_stdout(Report.of(mechanism, found).plain_text())
