@@ -59,3 +59,8 @@ test "a damaged list is refused, or else is whole" (position: u8, byte: u8?) {
   expect read.links.all(link => not link.pins.is_empty())
   expect read.links_by_pin().all(links => not links.is_empty())
 }
+
+test "a mark that can't be seen doesn't turn one pin into two" {
+  expect refusal("link frame: A B\nlink arm: A C\nlink stay: B C\u{fe0f}\nfixed frame")
+    == "line 3: there's a character here that can't be seen"
+}
