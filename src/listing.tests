@@ -64,3 +64,22 @@ test "a mark that can't be seen doesn't turn one pin into two" {
   expect refusal("link frame: A B\nlink arm: A C\nlink stay: B C\u{fe0f}\nfixed frame")
     == "line 3: there's a character here that can't be seen"
 }
+
+test "no invisible character, anywhere in a list, changes its links or pins" {
+  source = "link frame: A B\nlink arm: A, C # c\nfixed frame\n"
+  invisible = List
+    .filled_by(0x110000, code => Char.of(u32(code)))
+    .filter_map(c => c)
+    .filter(c => unicode.is_default_ignorable(c))
+  expect invisible.size > 4000
+  for c in invisible {
+    for at in 0..=source.size {
+      read = parse("{source[..at]}{c}{source[at..]}") catch _ { continue }
+      expect read == parse(source)
+    }
+  }
+}
+
+test "a title may have an emoji, with its invisible mark" {
+  expect parse("title \u{2699}\u{fe0f} Gate\nlink a: A\nfixed a").title == "\u{2699}\u{fe0f} Gate"
+}
