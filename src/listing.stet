@@ -10,6 +10,7 @@ import ./mechanism { Link, Mechanism }
 pub type Problem =
   | not_utf8
   | unprintable
+  | invisible
   | unknown_keyword(Text)
   | missing_name(Text)
   | repeated_keyword(Text)
@@ -28,6 +29,7 @@ pub fn Mistake.message(self) -> Text {
   reason: Text = match @problem {
     :not_utf8 => "this isn't UTF-8 text"
     :unprintable => "there's a character here that can't be printed"
+    :invisible => "there's a character here that can't be seen"
     :unknown_keyword(word) => "expected 'link', 'fixed' or 'title', but found '{word}'"
     :missing_name(keyword) => "'{keyword}' needs a name after it"
     :repeated_keyword(keyword) => "there can be only one '{keyword}' line"
@@ -83,6 +85,11 @@ fn words_of(line: [u8]) -> List<Text> {
 fn Draft.add_line(edit self, words: [Text], line: Int) {
   keyword = words.first() else return
   rest = words[1..].join(" ")
+
+  // Two names that differed by such a character would look the same. A title may need one for an
+  // emoji.
+  if keyword != "title" and words.any(has_invisible) { fail Problem.invisible }
+
   match keyword {
     "link" => @add_link(rest)
     "title" | "fixed" if rest.is_empty() => fail Problem.missing_name(keyword)
@@ -92,6 +99,8 @@ fn Draft.add_line(edit self, words: [Text], line: Int) {
     else => fail Problem.unknown_keyword(keyword)
   }
 }
+
+fn has_invisible(word: Str) -> Bool { word.chars.any(c => unicode.is_default_ignorable(c)) }
 
 fn Draft.add_link(edit self, text: Str) {
   (before, some(after)) = text.cut(':') else fail Problem.malformed_link
