@@ -83,3 +83,8 @@ test "no invisible character, anywhere in a list, changes its links or pins" {
 test "a title may have an emoji, with its invisible mark" {
   expect parse("title \u{2699}\u{fe0f} Gate\nlink a: A\nfixed a").title == "\u{2699}\u{fe0f} Gate"
 }
+
+test "a link isn't lost in a comment that ends with a lone carriage return" {
+  expect refusal("link frame: A B\nlink arm: A C\n# braces\rlink stay: B C\nfixed frame")
+    == "line 3: there's an unusual line break here: end each line with LF or CR LF"
+}
