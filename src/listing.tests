@@ -88,3 +88,15 @@ test "a link isn't lost in a comment that ends with a lone carriage return" {
   expect refusal("link frame: A B\nlink arm: A C\n# braces\rlink stay: B C\nfixed frame")
     == "line 3: there's an unusual line break here: end each line with LF or CR LF"
 }
+
+test "whatever an editor may show as the end of a line, no line is lost in the one above" {
+  lines = ["title T", "link a: A B", "# c", "link b: B C # d", "link c: C A", "fixed a", ""]
+  at = each(1..lines.size)
+  ending = each("\r", "\u{b}", "\u{c}", "\u{85}", "\u{2028}", "\u{2029}")
+  read = parse("{lines[..at].join("\n")}{ending}{lines[at..].join("\n")}") catch _ { return }
+  expect read == parse(lines.join("\n"))
+}
+
+test "a page break between lines, or a doubled carriage return, changes nothing" {
+  expect parse("link a: A\r\r\n\u{c}\n\u{c}fixed a\r") == parse("link a: A\nfixed a")
+}
