@@ -28,6 +28,7 @@
   `title Harrow #2` is whole. A pin's name can't begin with `#`.
 - A link with no pins, a pin twice on one link, two links with one name, and a character that can't
   be printed are all refused. So is an invisible character, except in a title or a comment.
+- Lines end with LF or CR LF. Any other line break with text on both sides is refused, even in a comment.
 - A pin on only one link is allowed, as for a tool's tip. It's drawn as a small hole, and reported in
   case it's a slip.
 - The surplus never includes all the links on a shared pin.

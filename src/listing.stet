@@ -11,6 +11,7 @@ pub type Problem =
   | not_utf8
   | unprintable
   | invisible
+  | unusual_line_break
   | unknown_keyword(Text)
   | missing_name(Text)
   | repeated_keyword(Text)
@@ -30,6 +31,7 @@ pub fn Mistake.message(self) -> Text {
     :not_utf8 => "this isn't UTF-8 text"
     :unprintable => "there's a character here that can't be printed"
     :invisible => "there's a character here that can't be seen"
+    :unusual_line_break => "there's an unusual line break here: end each line with LF or CR LF"
     :unknown_keyword(word) => "expected 'link', 'fixed' or 'title', but found '{word}'"
     :missing_name(keyword) => "'{keyword}' needs a name after it"
     :repeated_keyword(keyword) => "there can be only one '{keyword}' line"
@@ -72,6 +74,8 @@ pub fn parse(source: [u8]) -> Mechanism {
 // pin.
 fn words_of(line: [u8]) -> List<Text> {
   text = line.utf8() else fail Problem.not_utf8
+  if unicode.trim(text).chars.any(is_line_break) { fail Problem.unusual_line_break }
+
   var words = List<Text>()
   for word in unicode.words(text) {
     if word == "#" or (words.is_empty() and word.starts_with("#")) { break }
@@ -80,6 +84,12 @@ fn words_of(line: [u8]) -> List<Text> {
   }
 
   words
+}
+
+// Some editors start a new line at these and others don't, so there's no telling where a comment or
+// a title was meant to end.
+fn is_line_break(c: Char) -> Bool {
+  c is '\r' | '\u{b}' | '\u{c}' | '\u{85}' | '\u{2028}' | '\u{2029}'
 }
 
 fn Draft.add_line(edit self, words: [Text], line: Int) {
