@@ -1,3 +1,4 @@
+import ./listing
 import ./samples { large_mechanism, pinned, random_mechanism }
 import ./velocity_model as model
 
@@ -83,4 +84,14 @@ test "the figures that are printed are the model's" {
     stated = joints_line.cut_text(note).1?.split_in(ascii_set(",)")).first()?.to_int()
     expect stated == if joints_at[pin] > 1 { joints_at[pin] } else { none }
   }
+}
+
+test "a surplus bar with a comma in its name doesn't read as two other bars" {
+  mechanism = listing.parse(
+    "link frame: A B\nlink stay: A C\nlink arm: B C\nlink stay, spare: B C\nfixed frame"
+  )
+  expect Report.of(mechanism, rigidity.analyze(mechanism))
+    .plain_text()
+    .lines()
+    .has(`Surplus bars: "stay, spare" (leaving it out frees nothing)`)
 }
