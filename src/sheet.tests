@@ -179,3 +179,23 @@ test "so does a sheet with the real layout" {
   mechanism = each(pinned("AD AB BC BE CE CD"), random_mechanism(each(0..8)))
   expect_true_sheet(mechanism, render(mechanism, rigidity.analyze(mechanism), 1))
 }
+
+// The rows of a sheet on which each link is named by `pattern`, with its number in place of the N.
+fn rows_with_names(seed: Int, pattern: Str) -> List<Text> {
+  var mechanism = random_mechanism(seed)
+  for index, edit link in mechanism.links { link.name = pattern.replace("N", "{index}") }
+  read_sheet(scattered_sheet(mechanism, seed)).rows.map(row => row.detail)
+}
+
+test "in every row, a name is quoted if it could be taken for more or less than one link" {
+  seed = each(0..40)
+  (name, shown) = each(
+    (`stay N, spare`, `"stay N, spare"`),
+    (`6" stay N, spare`, `"6"" stay N, spare"`),
+    (`"stay N`, `"""stay N"`),
+    (`6" stay N`, `6" stay N`),
+  )
+  [before, after] = shown.split('N').list() else panic("a pattern has one N")
+  expect rows_with_names(seed, name)
+    == rows_with_names(seed, "«N»").map(row => row.replace("«", before).replace("»", after))
+}

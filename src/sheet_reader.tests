@@ -62,7 +62,7 @@ fn attribute(element: Str, name: Str) -> Text {
 }
 
 fn content(line: Str) -> Text {
-  (line.cut_text("</text>").0.cut_last('>').1 else "").replace("&#39;", "'")
+  (line.cut_text("</text>").0.cut_last('>').1 else "").replace("&#39;", "'").replace("&quot;", `"`)
 }
 
 fn float(text: Str) -> F64 { text.to_float() else panic("expected a number") }
