@@ -31,6 +31,7 @@
 - Lines end with LF or CR LF. Any other line break with text on both sides is refused, even in a comment.
 - A pin on only one link is allowed, as for a tool's tip. It's drawn as a small hole, and reported in
   case it's a slip.
+- The report puts a link's name in quotes, as CSV would, if it has a comma or begins with a quote.
 - The surplus never includes all the links on a shared pin.
 - The fixed link is drawn as a hatched beam, with a pedestal under each of its pins. Its shade is gray.
 - A link with one pin is drawn with a free end. A bar that another link would hide is drawn bent, and

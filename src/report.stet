@@ -1,7 +1,7 @@
 // Puts the results in the maker's words.
 import unicode
 import unicode/wrapping
-import ./mechanism { Mechanism }
+import ./mechanism { Link, Mechanism }
 import ./rigidity { Rigidity }
 
 pub const caveat: List<Text> = [
@@ -54,8 +54,15 @@ fn verdict_for(motions: Int) -> Text {
   "It can move: {motions.with_noun("motion is", "motions are")} left."
 }
 
+// Findings put commas between names, so a name that has one of its own is quoted, as in CSV. An
+// inch mark needs no quotes.
+pub fn name_of(link: Link) -> Text {
+  if not link.name.has(',') and not link.name.starts_with(`"`) { return link.name }
+  `"` + link.name.replace(`"`, `""`) + `"`
+}
+
 fn names_of(mechanism: Mechanism, links: [Size]) -> Text {
-  links.map(link => mechanism.links[link].name).join(", ")
+  links.map(link => name_of(mechanism.links[link])).join(", ")
 }
 
 // Shows the working, so that it can be checked against Gruebler's formula.
@@ -71,7 +78,7 @@ fn counts(mechanism: Mechanism, found: Rigidity) -> List<Finding> {
   [
     Finding {
       heading: "Links",
-      detail: "{links}, with {mechanism.links[mechanism.fixed].name} fixed",
+      detail: "{links}, with {name_of(mechanism.links[mechanism.fixed])} fixed",
     },
     Finding { heading: "Joints", detail: "{joints}{aside}" },
     Finding {

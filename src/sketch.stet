@@ -83,7 +83,7 @@ pub fn Sketch.overlaps(self, mechanism: Mechanism) -> Finding? {
       if link.pins.has(pin) { continue }
       reach = margin + radii[pin] + outline_width
       if outlines.any(outline => geometry.clearance(outline, @positions[pin]) < reach) {
-        notes.push("{name} over {link.name}")
+        notes.push("{name} over {report.name_of(link)}")
       }
     }
   }
