@@ -8,6 +8,15 @@
   them share a shade while they move, so each gets a shade of its own.
 - **Is a link that isn't connected to the frame a mistake?** The program accepts it, counts its
   motions (three for each loose assembly, and any inside it), and says that it's loose.
+- **Can a link that carries a tool's tip be surplus?** After `link strap: E J`, the program calls
+  `link bucket: E J lip` surplus. Leaving it out frees nothing, but the lip goes with it. The other way
+  is never to name a link that has an unshared pin.
+- **Should `C#` start a comment?** `link arm: A C# the top` has the pins A, C#, the and top, so the
+  count is off, and only the "Unshared pins" line shows it. The other way is to refuse a `#` in a pin.
+- **Should `-o` replace another list?** `a.txt -o b.txt` replaces b.txt, whatever it holds. The rule
+  for pipes could apply to every run.
+- **How flat may a triangle be drawn?** No three pins are exactly in line, but in a crowded, overbraced
+  sketch three that are joined can be within a pixel of it. Another `--seed` gives another sketch.
 
 ## Rules that must always hold
 1. The number of motions that I'm told is the true one for pins in general positions, even where one
@@ -28,7 +37,8 @@
   `title Harrow #2` is whole. A pin's name can't begin with `#`.
 - A link with no pins, a pin twice on one link, two links with one name, and a character that can't
   be printed are all refused. So is an invisible character, except in a title or a comment.
-- Lines end with LF or CR LF. Any other line break with text on both sides is refused, even in a comment.
+- Lines end with LF or CR LF. Any other line break with text on both sides is refused, even in a
+  comment.
 - A pin on only one link is allowed, as for a tool's tip. It's drawn as a small hole, and reported in
   case it's a slip.
 - The report puts a link's name in quotes, as CSV would, if it has a comma or begins with a quote.
@@ -41,5 +51,6 @@
   name.
 - A list that's given with `<>`, or with `<` after some of it was read, is treated as piped. An earlier
   sheet is any file that begins with `<svg `.
-- `-o /dev/stdout`, or any other name for standard output, prints the sheet with no report, as `-o -` does.
+- `-o /dev/stdout`, or any other name for standard output, prints the sheet with no report, as
+  `-o -` does.
 - The same list and seed always give the same sheet.

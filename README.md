@@ -65,7 +65,7 @@ comes down to counting pins and distances. The proofs show that the program does
 - The Motions line adds up, though the joints, the motions and the redundant constraints are each
   counted separately.
 - In the positions that are chosen, pins are at least 40 pixels apart and no three are exactly in
-  line.
+  line. In a crowded sketch, three can still look as if they are.
 - A file is written only at the very path that was checked. If you name your list, a path that leads
   to the same file fails that check. That the list is the one that you named, and the check on a list
   that's piped or given with `<`, are only tested.
@@ -78,8 +78,10 @@ comes down to counting pins and distances. The proofs show that the program does
 - Reading your list, and that the program finishes.
 - The counts agree with the geometry: with textbook linkages, and with a separate model that solves the
   velocity equations of 1,500 small random mechanisms and 100 of up to 80 links.
-- The report's wording, and all that turns the results into SVG. Some 300 random sheets are read back,
-  most with their pins scattered at random, to see that:
+- That the report puts the results in the right words: whether it can move, and the names of the
+  clusters' links and of the surplus bars.
+- All that turns the results into SVG. Some 300 random sheets are read back, most with their pins
+  scattered at random, to see that:
   - the fills, and each cluster's swatch and names, match the model's pieces
   - the dashed bars are the surplus ones, and the model can do without them
   - each link covers its own pins, and each fixed pin stands on a ground symbol
