@@ -103,3 +103,46 @@ test "a sheet that can't be saved exits with 3" with scenarios {
     }
   })
 }
+
+test "a comment that touches a pin is refused, with no report and no sheet" with scenarios {
+  with_tool(() => {
+    advice = "can't be a pin, and a comment needs a space before and after its #"
+    write_file("list", "link frame: A B\nlink arm: A C# the top\nlink stay: B C\nfixed frame\n")
+    expect run_command(each("list", "list -o out"))
+      == CommandResult { exit_code: 1, stderr: "linkage: line 2: 'C#' {advice}\n" }
+    expect read_file("out") is none
+
+    write_file("list", "link frame: A B\nlink arm: A C\nlink stay: B,C#top\nfixed frame\n")
+    expect run_command("list -o -")
+      == CommandResult { exit_code: 1, stderr: "linkage: line 3: 'C#top' {advice}\n" }
+  })
+}
+
+// The report on a list, without the caveat that every report ends with.
+fn findings_on(list: Str) -> Text {
+  ran = run_command("-", input: list)
+  expect ran.exit_code == 0 and ran.stderr == ""
+  ran.stdout.strip_suffix("\n\n{report.caveat.join("\n")}\n") else panic("there's no caveat")
+}
+
+test "a title, a link's name and a comment may each hold a #" with scenarios {
+  list = """
+    title Harrow #2
+    link frame: A B # the toolbar
+    link arm #1: A C
+    link stay#2: B C # pin C# is the top
+    fixed frame
+    """
+  with_tool(() => {
+    expect findings_on(list) == """
+      Harrow #2
+      It can't move: 0 motions are left.
+
+      Links: 3, with frame fixed
+      Joints: 3
+      Motions: 3 x (3 - 1) - 2 x 3 + 0 redundant = 0
+      Cluster 1: frame, arm #1, stay#2 (locked to the frame)
+      Surplus bars: none
+      """
+  })
+}
