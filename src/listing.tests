@@ -100,3 +100,25 @@ test "whatever an editor may show as the end of a line, no line is lost in the o
 test "a page break between lines, or a doubled carriage return, changes nothing" {
   expect parse("link a: A\r\r\n\u{c}\n\u{c}fixed a\r") == parse("link a: A\nfixed a")
 }
+
+test "however its # is spaced, a comment after the pins is left out, or the list is refused" {
+  gaps = ["", " ", "\t", "\u{a0}", ",", ", ", " ,"]
+  pins = each("A", "A C", "A,C")
+  mark = "{each(gaps)}{each("#", "##")}{each(gaps)}"
+  comment = each("", "top", "the top", "B", "A", "note: top", "# top", "C#")
+  read = parse("link frame: A B\nlink arm: {pins}{mark}{comment}\nfixed frame") catch mistake {
+    expect mistake.line == 2
+    expect mistake.problem is :pin_like_comment(name) and name.has('#')
+    return
+  }
+
+  expect read == parse("link frame: A B\nlink arm: {pins}\nfixed frame")
+}
+
+test "a pin with a # anywhere in it is refused, and is shown as it was typed" {
+  letters = each("C", "top", "\u{e9}2", "e\u{301}2", "\u{2126}").char_list().map(c => "{c}")
+  at = each(0..=letters.size)
+  pin = "{letters[..at].join("")}#{letters[at..].join("")}"
+  expect refusal("title T\nlink arm #1:{each("", " ", " A ", " A,")}{pin}{each("", " B", ",B")}")
+    == "line 2: '{pin}' can't be a pin, and a comment needs a space before and after its #"
+}
