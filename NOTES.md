@@ -11,8 +11,6 @@
 - **Can a link that carries a tool's tip be surplus?** After `link strap: E J`, the program calls
   `link bucket: E J lip` surplus. Leaving it out frees nothing, but the lip goes with it. The other way
   is never to name a link that has an unshared pin.
-- **Should `C#` start a comment?** `link arm: A C# the top` has the pins A, C#, the and top, so the
-  count is off, and only the "Unshared pins" line shows it. The other way is to refuse a `#` in a pin.
 - **Should `-o` replace another list?** `a.txt -o b.txt` replaces b.txt, whatever it holds. The rule
   for pipes could apply to every run.
 - **How flat may a triangle be drawn?** No three pins are exactly in line, but in a crowded, overbraced
@@ -29,12 +27,16 @@
    that has more motions than were counted.
 6. Every sheet warns me that special dimensions, such as parallel bars, may behave differently.
 7. My list of links is never overwritten by `-o`, whether I name it, pipe it or give it with `<`.
+8. A comment after my pins is never counted as pins, however I space its `#`. Either it is left out,
+   or the list is refused.
 
 ## Other rules
 - Names are case-sensitive. A link's name may have spaces but no colon. Pins are separated by spaces
   or commas.
 - A comment is a line that begins with `#`, or the rest of a line after a `#` that stands alone. So
-  `title Harrow #2` is whole. A pin's name can't begin with `#`.
+  `title Harrow #2` is whole, and a link's name may hold a `#` too.
+- A `#` anywhere in a pin's name is a mistake in the list. The message gives the line and the pin as it
+  was typed, and says how to write a comment.
 - A link with no pins, a pin twice on one link, two links with one name, and a character that can't
   be printed are all refused. So is an invisible character, except in a title or a comment.
 - Lines end with LF or CR LF. Any other line break with text on both sides is refused, even in a

@@ -20,7 +20,8 @@ chooses positions for the pins, and draws an SVG sheet with each rigid piece in 
     fixed frame
 
 Links that name the same pin are joined there. `fixed` names the link that's fixed to the frame, and
-the title is optional. A file name of `-` reads standard input. The list above gives:
+the title is optional. A comment after the pins needs a space before and after its `#`, and a pin's
+name can't hold a `#`. A file name of `-` reads standard input. The list above gives:
 
     Row marker that can't fold
     It can't move: 0 motions are left.

@@ -7,6 +7,8 @@
 import unicode
 import ./mechanism { Link, Mechanism }
 
+const pin_separators = ascii_set(" ,")
+
 pub type Problem =
   | not_utf8
   | unprintable
@@ -38,7 +40,8 @@ pub fn Mistake.message(self) -> Text {
     :malformed_link => "expected a name, one colon and some pins, as in 'link crank: A B'"
     :repeated_link(name) => "there's already a link called '{name}'"
     :repeated_pin(name) => "pin '{name}' is on this link twice"
-    :pin_like_comment(name) => "'{name}' can't be a pin, and a comment needs a space after its #"
+    :pin_like_comment(name) =>
+      "'{name}' can't be a pin, and a comment needs a space before and after its #"
     :unknown_link(name) => "there's no link called '{name}'"
     :no_links => "there are no links: list each as in 'link crank: A B'"
     :nothing_fixed => "no link is fixed to the frame: name one as in 'fixed toolbar'"
@@ -70,8 +73,7 @@ pub fn parse(source: [u8]) -> Mechanism {
   Mechanism { title: draft.title, pin_names: draft.pin_numbers.keys(), links: draft.links, fixed }
 }
 
-// The words before any comment. They're normalized, so that two spellings of an accent name one
-// pin.
+// The words before any comment, as they were typed.
 fn words_of(line: [u8]) -> List<Text> {
   text = line.utf8() else fail Problem.not_utf8
   if unicode.trim(text).chars.any(is_line_break) { fail Problem.unusual_line_break }
@@ -80,7 +82,7 @@ fn words_of(line: [u8]) -> List<Text> {
   for word in unicode.words(text) {
     if word == "#" or (words.is_empty() and word.starts_with("#")) { break }
     if not word.chars.all(c => unicode.is_printable(c)) { fail Problem.unprintable }
-    words.push(unicode.nfc(word))
+    words.push(word)
   }
 
   words
@@ -92,15 +94,18 @@ fn is_line_break(c: Char) -> Bool {
   c is '\r' | '\u{b}' | '\u{c}' | '\u{85}' | '\u{2028}' | '\u{2029}'
 }
 
+// Names are normalized, so that two spellings of an accent name one pin or link.
 fn Draft.add_line(edit self, words: [Text], line: Int) {
   keyword = words.first() else return
-  rest = words[1..].join(" ")
+  typed = words[1..].join(" ")
+  rest = unicode.nfc(typed)
 
   // Two names that differed by such a character would look the same. A title may need one for an
   // emoji.
   if keyword != "title" and words.any(has_invisible) { fail Problem.invisible }
 
   match keyword {
+    "link" if pin_with_hash(typed) is some(pin) => fail Problem.pin_like_comment(pin)
     "link" => @add_link(rest)
     "title" | "fixed" if rest.is_empty() => fail Problem.missing_name(keyword)
     "title" if @title is none => @title = rest
@@ -112,16 +117,21 @@ fn Draft.add_line(edit self, words: [Text], line: Int) {
 
 fn has_invisible(word: Str) -> Bool { word.chars.any(c => unicode.is_default_ignorable(c)) }
 
+// What follows such a pin may be a comment, so nothing else on its line is worth judging.
+fn pin_with_hash(link: Str) -> Text? {
+  pins = try link.cut(':').1
+  pins.split_in(pin_separators).first_where(pin => pin.has('#'))
+}
+
 fn Draft.add_link(edit self, text: Str) {
   (before, some(after)) = text.cut(':') else fail Problem.malformed_link
   name = before.trim()
-  spaced = after.replace(",", " ")
-  if name.is_empty() or spaced.is_blank() or after.has(':') { fail Problem.malformed_link }
+  pin_names = after.split_in(pin_separators).filter(pin => not pin.is_empty())
+  if name.is_empty() or pin_names.is_empty() or after.has(':') { fail Problem.malformed_link }
   if @links.any(link => link.name == name) { fail Problem.repeated_link(name) }
 
   var pins = List<Size>()
-  for pin_name in spaced.words() {
-    if pin_name.starts_with("#") { fail Problem.pin_like_comment(pin_name) }
+  for pin_name in pin_names {
     next = @pin_numbers.size
     pin = @pin_numbers.get_or_insert(pin_name, next)
     if pins.has(pin) { fail Problem.repeated_pin(pin_name) }

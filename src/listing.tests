@@ -37,7 +37,7 @@ test "each mistake is refused with its line" {
   expect refusal("link a: A\nlink a: B") == "line 2: there's already a link called 'a'"
   expect refusal("link a: A B A") == "line 1: pin 'A' is on this link twice"
   expect refusal("link a: A #1")
-    == "line 1: '#1' can't be a pin, and a comment needs a space after its #"
+    == "line 1: '#1' can't be a pin, and a comment needs a space before and after its #"
   expect refusal([0xff]) == "line 1: this isn't UTF-8 text"
 }
 
