@@ -23,6 +23,15 @@ pub spec fn Mechanism.joints_below(self, end: Int) -> Int {
 
 pub spec fn Mechanism.all_joints(self) -> Int { @joints_below(@pin_names.size) }
 
+// Each pin that was listed is still on some link once these are left out.
+pub spec fn Mechanism.keeps_every_pin(self, left_out: [Size]) -> Bool {
+  every link in @links {
+    every pin in link.pins {
+      any index, kept in @links { not left_out.has(index) and kept.is_on(pin) }
+    }
+  }
+}
+
 // For each pin, the links that it passes through.
 pub fn Mechanism.links_by_pin(self) -> List<List<Size>> {
   claim result.size == @pin_names.size

@@ -61,6 +61,8 @@ pub fn analyze(mechanism: Mechanism) -> Rigidity {
   claim result.skeleton.stands_for(mechanism) and result.pieces[0].has(mechanism.fixed)
   claim result.adds_up(mechanism)
   claim not result.dispensable.has(mechanism.fixed) and not result.surplus.has(mechanism.fixed)
+  claim mechanism.keeps_every_pin(result.surplus)
+  claim every link in result.dispensable { mechanism.keeps_every_pin([link]) }
 
   skeleton = Skeleton.of(mechanism)
   var game = skeleton.play()

@@ -1,4 +1,5 @@
 import random
+import ./mechanism { Link }
 import ./samples { large_mechanism, pinned, random_mechanism }
 import ./velocity_model as model
 
@@ -125,6 +126,40 @@ test "once the surplus is left out, each link that remains holds a motion or car
     expect shared.any(links => links.all(other => left_out.has(other)))
       or model_motions_without(mechanism, left_out) != found.motions
   }
+}
+
+fn model_can_spare(mechanism: Mechanism, left_out: [Size]) -> Bool {
+  names = left_out.map(link => mechanism.links[link].name)
+  kept = mechanism.links.filter(link => not names.has(link.name))
+  not left_out.has(mechanism.fixed)
+    and Set.of(kept.flat_map(link => link.pins)).size == mechanism.pin_names.size
+    and model.motions(kept) == model.motions(mechanism.links)
+}
+
+// Some of the links get a pin of their own, as for a tool's tip.
+fn with_tips(take mechanism: Mechanism, seed: Int) -> Mechanism {
+  var rng = random.new(seed), pin_names = mechanism.pin_names, links = mechanism.links
+  for edit link in links {
+    if not rng.chance(0.25) { continue }
+    link = Link { ..link, pins: link.pins + [pin_names.size] }
+    pin_names.push("tip of {link.name}")
+  }
+
+  Mechanism { ..mechanism, pin_names, links }
+}
+
+test "the links that can go, from the last to the first, are those that lose no pin and free nothing" {
+  seed = each(0..500)
+  mechanism = each(random_mechanism(seed), with_tips(random_mechanism(seed), seed))
+  links: List<Size> = List.filled_by(mechanism.links.size, link => link)
+  var surplus = List<Size>()
+  for link in reverse links {
+    if model_can_spare(mechanism, surplus + [link]) { surplus.insert(0, link) }
+  }
+
+  found = analyze(mechanism)
+  expect found.surplus == surplus
+  expect found.dispensable == links.filter(link => model_can_spare(mechanism, [link]))
 }
 
 test "a large mechanism's motions, redundant constraints and pieces match the velocity equations" {

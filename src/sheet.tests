@@ -67,9 +67,8 @@ fn expect_true_shades(mechanism: Mechanism, sheet: Reading) {
 }
 
 // The bars that are dashed are the ones that are named, and taking the sheet's advice frees
-// nothing.
+// nothing and loses no pin.
 fn expect_safe_surplus(mechanism: Mechanism, sheet: Reading) {
-  motions = model.motions(mechanism.links)
   var dashed = List<Text>()
   for index, link in mechanism.links {
     if sheet.links[index].is_dashed { dashed.push(link.name) }
@@ -77,13 +76,19 @@ fn expect_safe_surplus(mechanism: Mechanism, sheet: Reading) {
 
   detail = sheet.detail("Surplus bars") else panic("a sheet has this row")
   expect detail.starts_with(if dashed.is_empty() { "none" } else { "{dashed.join(", ")} (" })
-  expect model.motions(mechanism.links.filter(link => not dashed.has(link.name))) == motions
+  expect_nothing_lost(mechanism, dashed)
 
   advice = sheet.detail("Or instead") else return
   for name in advice.trim_prefix("leave out ").trim_prefix("just one of ").split_text(", ") {
-    others = mechanism.links.filter(link => link.name != name)
-    expect others.size == mechanism.links.size - 1 and model.motions(others) == motions
+    expect_nothing_lost(mechanism, [name])
   }
+}
+
+fn expect_nothing_lost(mechanism: Mechanism, left_out: [Text]) {
+  kept = mechanism.links.filter(link => not left_out.has(link.name))
+  expect kept.size == mechanism.links.size - left_out.size
+  expect model.motions(kept) == model.motions(mechanism.links)
+  expect Set.of(kept.flat_map(link => link.pins)).size == mechanism.pin_names.size
 }
 
 fn expect_links_on_their_pins(mechanism: Mechanism, sheet: Reading) {
