@@ -8,9 +8,6 @@
   them share a shade while they move, so each gets a shade of its own.
 - **Is a link that isn't connected to the frame a mistake?** The program accepts it, counts its
   motions (three for each loose assembly, and any inside it), and says that it's loose.
-- **Can a link that carries a tool's tip be surplus?** After `link strap: E J`, the program calls
-  `link bucket: E J lip` surplus. Leaving it out frees nothing, but the lip goes with it. The other way
-  is never to name a link that has an unshared pin.
 - **Should `-o` replace another list?** `a.txt -o b.txt` replaces b.txt, whatever it holds. The rule
   for pipes could apply to every run.
 - **How flat may a triangle be drawn?** No three pins are exactly in line, but in a crowded, overbraced
@@ -22,7 +19,8 @@
 2. A pin that joins three links counts as two joints.
 3. Links share a shade only when they can't move relative to one another, and links that are locked
    together always share one.
-4. If I leave out any or all of the bars that are called surplus, nothing moves that didn't before.
+4. If I leave out any or all of the surplus bars, or just one of the other choices, every pin that I
+   listed is still on some link, and nothing moves that didn't before.
 5. The sketch is never degenerate: no pins on top of each other, no three in a line, and no pose
    that has more motions than were counted.
 6. Every sheet warns me that special dimensions, such as parallel bars, may behave differently.
@@ -44,7 +42,8 @@
 - A pin on only one link is allowed, as for a tool's tip. It's drawn as a small hole, and reported in
   case it's a slip.
 - The report puts a link's name in quotes, as CSV would, if it has a comma or begins with a quote.
-- The surplus never includes all the links on a shared pin.
+- A link that has an unshared pin is never surplus. It isn't named under "Surplus bars" or "Or instead",
+  and it isn't dashed. So a linkage can be overbraced with no link that can go, and the report says so.
 - The fixed link is drawn as a hatched beam, with a pedestal under each of its pins. Its shade is gray.
 - A link with one pin is drawn with a free end. A bar that another link would hide is drawn bent, and
   such a plate gets an extra corner.

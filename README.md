@@ -58,9 +58,10 @@ comes down to counting pins and distances. The proofs show that the program does
 - The number of motions is the one that the count gives for your links and pins.
 - Two links are put in one cluster, and given the same shade, just when the count says that they're
   locked together.
-- Leaving out any or all of the surplus bars leaves the number of motions as it is. So does leaving out
-  any one of the other choices. The fixed link is never among them. That no spare bar is missed is only
-  tested.
+- Leaving out any or all of the surplus bars leaves the number of motions as it is, and every pin on
+  some link. So does leaving out any one of the other choices. Neither the fixed link nor one with an
+  unshared pin, such as a tool's tip, is ever among them. That no spare bar is missed, and that the last
+  listed are chosen, are only tested.
 - A pin makes one joint for each link after its first, so three links make two. The Joints and Motions
   lines are given the total over all the pins.
 - The Motions line adds up, though the joints, the motions and the redundant constraints are each
@@ -76,7 +77,7 @@ comes down to counting pins and distances. The proofs show that the program does
   They share no code with the game. If no such pose is found, the program stops and saves nothing.
 
 **Only tested**
-- Reading your list, and that the program finishes.
+- Reading your list, including that a comment is never taken for pins, and that the program finishes.
 - The counts agree with the geometry: with textbook linkages, and with a separate model that solves the
   velocity equations of 1,500 small random mechanisms and 100 of up to 80 links.
 - That the report puts the results in the right words: whether it can move, and the names of the
@@ -84,7 +85,7 @@ comes down to counting pins and distances. The proofs show that the program does
 - All that turns the results into SVG. Some 300 random sheets are read back, most with their pins
   scattered at random, to see that:
   - the fills, and each cluster's swatch and names, match the model's pieces
-  - the dashed bars are the surplus ones, and the model can do without them
+  - the dashed bars are the surplus ones, and the model can do without them and keep every pin
   - each link covers its own pins, and each fixed pin stands on a ground symbol
   - the "Not joints" line names each pin that's drawn over a link that it doesn't join, and none that's
     more than 3 pixels clear

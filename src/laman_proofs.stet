@@ -170,6 +170,23 @@ pub proof fn adding_keeps_rigid(kept: Framework, a: Int, b: Int) {
   prove every end in 0..=kept.point_count { ends.size(end) == Int(a < end) + Int(b < end) }
 }
 
+// A point that no distance touches can be tied to any other.
+pub proof fn loose_point_can_be_tied(kept: Framework, loose: Int, anchor: Int) {
+  require kept.is_independent(), kept.is_pair(loose, anchor)
+  require every d in kept.distances { d.a != loose and d.b != loose }
+  claim kept.with_distance(loose, anchor).is_independent()
+
+  prove every group: Group {
+    if group.has(loose) and group.has(anchor) { kept.freedoms(group) >= 4 }
+  } by {
+    rest = Group { points: group.points.without(loose) }
+    prove every end in 0..=kept.point_count { group.size(end) == rest.size(end) + Int(loose < end) }
+    prove kept.freedoms(group) == kept.freedoms(rest) + 2
+    one_point(rest, kept.point_count, anchor)
+    one_point_holds_no_distance(kept, rest, rest)
+  }
+}
+
 // No other rigid group has two of its points and a point besides.
 spec fn Framework.is_maximal(self, whole: Group) -> Bool {
   @is_rigid(whole) and every other: Group {

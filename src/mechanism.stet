@@ -23,6 +23,10 @@ pub spec fn Mechanism.joints_below(self, end: Int) -> Int {
 
 pub spec fn Mechanism.all_joints(self) -> Int { @joints_below(@pin_names.size) }
 
+pub spec fn Mechanism.shares_every_pin(self, link: Size) -> Bool {
+  link < @links.size and every pin in @links[link].pins { @links_on(pin) >= 2 }
+}
+
 // Each pin that was listed is still on some link once these are left out.
 pub spec fn Mechanism.keeps_every_pin(self, left_out: [Size]) -> Bool {
   every link in @links {

@@ -2,7 +2,7 @@
 import ./laman { Framework }
 import ./mechanism { Mechanism }
 import ./pebbles { Game }
-import ./skeleton { Skeleton }
+import ./skeleton { Skeleton, no_pin_is_lost }
 
 pub type Rigidity {
   pub readonly motions: Int,                 // with the fixed link held still
@@ -71,11 +71,21 @@ pub fn analyze(mechanism: Mechanism) -> Rigidity {
 
   // A link that's locked to no other is all that holds its pins apart.
   locked = pieces.filter(piece => piece.size > 1).flat_map(piece => piece).sorted()
+  links_at = mechanism.links_by_pin()
   var dispensable = List<Size>()
   for link in locked {
-    if link != mechanism.fixed and frees_nothing(Set.of([link]), skeleton, motions) {
-      dispensable.push(link)
-    }
+    invariant every spare in dispensable { mechanism.shares_every_pin(spare) }
+
+    // An unshared pin, such as a tool's tip, would go with its link, and the game wouldn't notice.
+    has_unshared_pin = mechanism.links[link].pins.any(pin => links_at[pin].size == 1)
+    if link == mechanism.fixed or has_unshared_pin { continue }
+    if frees_nothing(Set.of([link]), skeleton, motions) { dispensable.push(link) }
+  }
+
+  surplus = surplus_among(dispensable, skeleton, motions)
+  proof no_pin_is_lost(mechanism, skeleton, motions, surplus)
+  prove every link in dispensable { mechanism.keeps_every_pin([link]) } by {
+    no_pin_is_lost(mechanism, skeleton, motions, [link])
   }
 
   Rigidity {
@@ -83,7 +93,7 @@ pub fn analyze(mechanism: Mechanism) -> Rigidity {
     redundant_constraints: game.refused,
     pieces,
     dispensable,
-    surplus: surplus_among(dispensable, skeleton, motions),
+    surplus,
     skeleton: proof_only(skeleton),
     basis: proof_only(game.kept),
   }

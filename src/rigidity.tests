@@ -116,14 +116,13 @@ test "leaving out one dispensable link, or any choice of the surplus ones, chang
   }
 }
 
-test "once the surplus is left out, each link that remains holds a motion or carries a shared pin" {
+test "once the surplus is left out, each link that remains holds a motion or is the last on a pin" {
   mechanism = random_mechanism(each(0..500))
   found = analyze(mechanism)
-  shared = mechanism.links_by_pin().filter(links => links.size > 1)
   for link in 0..mechanism.links.size {
     if link == mechanism.fixed or found.surplus.has(link) { continue }
     left_out = found.surplus + [link]
-    expect shared.any(links => links.all(other => left_out.has(other)))
+    expect mechanism.links_by_pin().any(links => links.all(other => left_out.has(other)))
       or model_motions_without(mechanism, left_out) != found.motions
   }
 }
