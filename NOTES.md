@@ -1,17 +1,10 @@
 # Notes
 
 ## Open questions
-- **Which bar is the surplus one?** In a square with both diagonals, any one bar could go. The
-  program names those that are listed last, and lists the other choices. It treats a plate like a
-  bar, and never names the fixed link.
-- **Does a link that's locked to nothing get a shade?** Leaving all such links white would have
-  them share a shade while they move, so each gets a shade of its own.
-- **Is a link that isn't connected to the frame a mistake?** The program accepts it, counts its
-  motions (three for each loose assembly, and any inside it), and says that it's loose.
-- **Should `-o` replace another list?** `a.txt -o b.txt` replaces b.txt, whatever it holds. The rule
-  for pipes could apply to every run.
-- **How flat may a triangle be drawn?** No three pins are exactly in line, but in a crowded, overbraced
-  sketch three that are joined can be within a pixel of it. Another `--seed` gives another sketch.
+- **Should a link's name be able to hide a comment?** If the colon after the name is forgotten and the
+  comment has one, as in `link arm A C# note: the top`, the line is a link called `arm A C# note` with
+  the pins `the` and `top`. It's accepted, since a name may hold a `#` and it looks just like
+  `link stay#2 left: B C`. The report's "Unshared pins" and "Loose" lines show it.
 
 ## Rules that must always hold
 1. The number of motions that I'm told is the true one for pins in general positions, even where one
@@ -41,15 +34,22 @@
   comment.
 - A pin on only one link is allowed, as for a tool's tip. It's drawn as a small hole, and reported in
   case it's a slip.
+- Links that aren't connected to the frame are accepted, counted and flagged as loose. Each loose
+  assembly has three motions, and any inside it.
 - The report puts a link's name in quotes, as CSV would, if it has a comma or begins with a quote.
+- Where there's a choice, the bars that are listed last are the surplus ones, and the others are given
+  under "Or instead". A plate counts as a bar.
 - A link that has an unshared pin is never surplus. It isn't named under "Surplus bars" or "Or instead",
   and it isn't dashed. So a linkage can be overbraced with no link that can go, and the report says so.
 - The fixed link is drawn as a hatched beam, with a pedestal under each of its pins. Its shade is gray.
 - A link with one pin is drawn with a free end. A bar that another link would hide is drawn bent, and
   such a plate gets an extra corner.
 - A pin counts as drawn over a link, for the "Not joints" line, as soon as their outlines touch.
+- A crowded, overbraced sketch may have a nearly flat triangle, and README.md has to say so.
+- Each link that's locked to nothing has its own shade.
 - Shades never repeat, but beyond about forty pieces some look alike, so clusters are also listed by
   name.
+- When I name my list, `-o` replaces any other file that I name, even another list.
 - A list that's given with `<>`, or with `<` after some of it was read, is treated as piped. An earlier
   sheet is any file that begins with `<svg `.
 - `-o /dev/stdout`, or any other name for standard output, prints the sheet with no report, as
