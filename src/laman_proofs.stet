@@ -182,7 +182,6 @@ pub proof fn loose_point_can_be_tied(kept: Framework, loose: Int, anchor: Int) {
     rest = Group { points: group.points.without(loose) }
     prove every end in 0..=kept.point_count { group.size(end) == rest.size(end) + Int(loose < end) }
     prove kept.freedoms(group) == kept.freedoms(rest) + 2
-    one_point(rest, kept.point_count, anchor)
     one_point_holds_no_distance(kept, rest, rest)
   }
 }

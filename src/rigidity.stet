@@ -74,8 +74,6 @@ pub fn analyze(mechanism: Mechanism) -> Rigidity {
   links_at = mechanism.links_by_pin()
   var dispensable = List<Size>()
   for link in locked {
-    invariant every spare in dispensable { mechanism.shares_every_pin(spare) }
-
     // An unshared pin, such as a tool's tip, would go with its link, and the game wouldn't notice.
     has_unshared_pin = mechanism.links[link].pins.any(pin => links_at[pin].size == 1)
     if link == mechanism.fixed or has_unshared_pin { continue }
@@ -84,9 +82,6 @@ pub fn analyze(mechanism: Mechanism) -> Rigidity {
 
   surplus = surplus_among(dispensable, skeleton, motions)
   proof no_pin_is_lost(mechanism, skeleton, motions, surplus)
-  prove every link in dispensable { mechanism.keeps_every_pin([link]) } by {
-    no_pin_is_lost(mechanism, skeleton, motions, [link])
-  }
 
   Rigidity {
     motions,

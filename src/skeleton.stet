@@ -167,7 +167,6 @@ pub proof fn no_pin_is_lost(
     }
   } by {
     prove range_list(0, mechanism.pin_names.size)[pin] == pin
-    prove if left_out.has(index) { pins.has(pin) }
     if left_out.has(index) and pins.find(pin) is some(point) {
       point_keeps_a_link(skeleton, motions, left_out, skeleton.bodies[index], point)
     }
