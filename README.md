@@ -21,7 +21,11 @@ chooses positions for the pins, and draws an SVG sheet with each rigid piece in 
 
 Links that name the same pin are joined there. `fixed` names the link that's fixed to the frame, and
 the title is optional. A comment after the pins needs a space before and after its `#`, and a pin's
-name can't hold a `#`. A file name of `-` reads standard input. The list above gives:
+name can't hold a `#`. A link's name can, so one slip isn't caught: if you forget the colon after the
+name, and a comment that touches a pin has one, as in `link arm A C# note: the top`, you get a link
+called `arm A C# note` with the pins `the` and `top`. Look for it under "Unshared pins" and "Loose".
+
+A file name of `-` reads standard input. The list above gives:
 
     Row marker that can't fold
     It can't move: 0 motions are left.

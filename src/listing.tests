@@ -122,3 +122,8 @@ test "a pin with a # anywhere in it is refused, and is shown as it was typed" {
   expect refusal("title T\nlink arm #1:{each("", " ", " A ", " A,")}{pin}{each("", " B", ",B")}")
     == "line 2: '{pin}' can't be a pin, and a comment needs a space before and after its #"
 }
+
+test "a forgotten colon is accepted if a touching comment has one, since a name may hold a #" {
+  read = parse("link frame: A B\nlink arm A C# note: the top\nfixed frame")
+  expect read.links[1].name == "arm A C# note" and read.pin_names == ["A", "B", "the", "top"]
+}
