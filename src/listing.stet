@@ -3,6 +3,7 @@
 //     title Gate latch
 //     link post: A D  # a comment
 //     link crank: A B
+//     ram opener: D B
 //     fixed post
 import unicode
 import ./mechanism { Link, Mechanism }
@@ -18,10 +19,14 @@ pub type Problem =
   | missing_name(Text)
   | repeated_keyword(Text)
   | malformed_link
+  | malformed_ram
   | repeated_link(Text)
+  | repeated_ram(Text, line: Int)
   | repeated_pin(Text)
   | pin_like_comment(Text)
+  | pin_on_no_link(Text)
   | unknown_link(Text)
+  | fixed_ram(Text)
   | no_links
   | nothing_fixed
 
@@ -34,15 +39,19 @@ pub fn Mistake.message(self) -> Text {
     :unprintable => "there's a character here that can't be printed"
     :invisible => "there's a character here that can't be seen"
     :unusual_line_break => "there's an unusual line break here: end each line with LF or CR LF"
-    :unknown_keyword(word) => "expected 'link', 'fixed' or 'title', but found '{word}'"
+    :unknown_keyword(word) => "expected 'link', 'ram', 'fixed' or 'title', but found '{word}'"
     :missing_name(keyword) => "'{keyword}' needs a name after it"
     :repeated_keyword(keyword) => "there can be only one '{keyword}' line"
     :malformed_link => "expected a name, one colon and some pins, as in 'link crank: A B'"
+    :malformed_ram => "expected a name, one colon and two different pins, as in 'ram lift: K L'"
     :repeated_link(name) => "there's already a link called '{name}'"
+    :repeated_ram(name, line) => "there's already a ram called '{name}', on line {line}"
     :repeated_pin(name) => "pin '{name}' is on this link twice"
     :pin_like_comment(name) =>
       "'{name}' can't be a pin, and a comment needs a space before and after its #"
+    :pin_on_no_link(name) => "this ram's pin '{name}' isn't on any link"
     :unknown_link(name) => "there's no link called '{name}'"
+    :fixed_ram(name) => "'{name}' is a ram, and only a link can be fixed"
     :no_links => "there are no links: list each as in 'link crank: A B'"
     :nothing_fixed => "no link is fixed to the frame: name one as in 'fixed toolbar'"
   }
@@ -52,10 +61,14 @@ pub fn Mistake.message(self) -> Text {
 
 data FixedLine { name: Text, line: Int }
 
+// A ram's pins are looked up at the end, since their links may come later.
+data RamLine { name: Text, pin_names: List<Text>, line: Int }
+
 type Draft {
   title: Text? = none,
   fixed: FixedLine? = none,
   links: List<Link> = [],
+  rams: List<RamLine> = [],
   pin_numbers: Map<Text, Size> = Map(),
 }
 
@@ -66,11 +79,22 @@ pub fn parse(source: [u8]) -> Mechanism {
     draft.add_line(words_of(bytes), line) catch problem { fail Mistake { line, problem } }
   }
 
+  rams = draft.rams.map(ram => draft.pinned(ram))
   if draft.links.is_empty() { fail Mistake { line: none, problem: :no_links } }
   named = draft.fixed else fail Mistake { line: none, problem: :nothing_fixed }
+  if rams.any(ram => ram.name == named.name) {
+    fail Mistake { line: named.line, problem: :fixed_ram(named.name) }
+  }
+
   fixed = draft.links.find_where(link => link.name == named.name)
     else fail Mistake { line: named.line, problem: :unknown_link(named.name) }
-  Mechanism { title: draft.title, pin_names: draft.pin_numbers.keys(), links: draft.links, fixed }
+  Mechanism {
+    title: draft.title,
+    pin_names: draft.pin_numbers.keys(),
+    links: draft.links,
+    fixed,
+    rams,
+  }
 }
 
 // The words before any comment, as they were typed.
@@ -105,8 +129,9 @@ fn Draft.add_line(edit self, words: [Text], line: Int) {
   if keyword != "title" and words.any(has_invisible) { fail Problem.invisible }
 
   match keyword {
-    "link" if pin_with_hash(typed) is some(pin) => fail Problem.pin_like_comment(pin)
+    "link" | "ram" if pin_with_hash(typed) is some(pin) => fail Problem.pin_like_comment(pin)
     "link" => @add_link(rest)
+    "ram" => @add_ram(rest, line)
     "title" | "fixed" if rest.is_empty() => fail Problem.missing_name(keyword)
     "title" if @title is none => @title = rest
     "fixed" if @fixed is none => @fixed = FixedLine { name: rest, line }
@@ -123,12 +148,24 @@ fn pin_with_hash(link: Str) -> Text? {
   pins.split_in(pin_separators).first_where(pin => pin.has('#'))
 }
 
-fn Draft.add_link(edit self, text: Str) {
-  (before, some(after)) = text.cut(':') else fail Problem.malformed_link
+fn name_and_pins(text: Str) -> (Str, List<Str>)? {
+  (before, some(after)) = text.cut(':') else return none
   name = before.trim()
   pin_names = after.split_in(pin_separators).filter(pin => not pin.is_empty())
-  if name.is_empty() or pin_names.is_empty() or after.has(':') { fail Problem.malformed_link }
+  if name.is_empty() or pin_names.is_empty() or after.has(':') { return none }
+  (name, pin_names)
+}
+
+fn Draft.check_unused(self, name: Str) {
   if @links.any(link => link.name == name) { fail Problem.repeated_link(name) }
+  if @rams.first_where(ram => ram.name == name) is some(ram) {
+    fail Problem.repeated_ram(name, ram.line)
+  }
+}
+
+fn Draft.add_link(edit self, text: Str) {
+  (name, pin_names) = name_and_pins(text) else fail Problem.malformed_link
+  @check_unused(name)
 
   var pins = List<Size>()
   for pin_name in pin_names {
@@ -139,4 +176,19 @@ fn Draft.add_link(edit self, text: Str) {
   }
 
   @links.push(Link { name, pins })
+}
+
+fn Draft.add_ram(edit self, text: Str, line: Int) {
+  some((name, [a, b])) = name_and_pins(text) else fail Problem.malformed_ram
+  if a == b { fail Problem.malformed_ram }
+  @check_unused(name)
+  @rams.push(RamLine { name, pin_names: [a, b], line })
+}
+
+fn Draft.pinned(self, ram: RamLine) -> Link {
+  pins = ram.pin_names.map(name => {
+    @pin_numbers.get(name) else fail Mistake { line: ram.line, problem: :pin_on_no_link(name) }
+  })
+
+  Link { name: ram.name, pins }
 }

@@ -30,7 +30,8 @@ test "each mistake is refused with its line" {
   expect refusal("") == "there are no links: list each as in 'link crank: A B'"
   expect refusal("link a: A") == "no link is fixed to the frame: name one as in 'fixed toolbar'"
   expect refusal("fixed b\nlink a: A") == "line 1: there's no link called 'b'"
-  expect refusal("\nbar a: A") == "line 2: expected 'link', 'fixed' or 'title', but found 'bar'"
+  expect refusal("\nbar a: A")
+    == "line 2: expected 'link', 'ram', 'fixed' or 'title', but found 'bar'"
   expect refusal("fixed") == "line 1: 'fixed' needs a name after it"
   expect refusal("fixed a\nfixed b") == "line 2: there can be only one 'fixed' line"
   expect refusal("title a\ntitle b") == "line 2: there can be only one 'title' line"
@@ -103,16 +104,17 @@ test "a page break between lines, or a doubled carriage return, changes nothing"
 
 test "however its # is spaced, a comment after the pins is left out, or the list is refused" {
   gaps = ["", " ", "\t", "\u{a0}", ",", ", ", " ,"]
-  pins = each("A", "A C", "A,C")
+  (start, pins) =
+    each(("link arm", "A"), ("link arm", "A C"), ("link arm", "A,C"), ("ram lift", "B A"))
   mark = "{each(gaps)}{each("#", "##")}{each(gaps)}"
   comment = each("", "top", "the top", "B", "A", "note: top", "# top", "C#")
-  read = parse("link frame: A B\nlink arm: {pins}{mark}{comment}\nfixed frame") catch mistake {
+  read = parse("link frame: A B\n{start}: {pins}{mark}{comment}\nfixed frame") catch mistake {
     expect mistake.line == 2
     expect mistake.problem is :pin_like_comment(name) and name.has('#')
     return
   }
 
-  expect read == parse("link frame: A B\nlink arm: {pins}\nfixed frame")
+  expect read == parse("link frame: A B\n{start}: {pins}\nfixed frame")
 }
 
 test "a pin with a # anywhere in it is refused, and is shown as it was typed" {
@@ -126,4 +128,36 @@ test "a pin with a # anywhere in it is refused, and is shown as it was typed" {
 test "a forgotten colon is accepted if a touching comment has one, since a name may hold a #" {
   read = parse("link frame: A B\nlink arm A C# note: the top\nfixed frame")
   expect read.links[1].name == "arm A C# note" and read.pin_names == ["A", "B", "the", "top"]
+}
+
+test "a ram may come anywhere, and changes no link and no pin's number" {
+  lines = ["link frame: A M", "link arm: A \u{e9}", "fixed frame"]
+  at = each(0..=lines.size)
+  ram = "ram lift #1,  left : e\u{301},M # a comment"
+  expect parse("{lines[..at].join("\n")}\n{ram}\n{lines[at..].join("\n")}")
+    == Mechanism { ..parse(lines.join("\n")), rams: [Link { name: "lift #1, left", pins: [2, 1] }] }
+}
+
+fn refusal_with(rams: Str) -> Text {
+  refusal("link frame: A M\nlink arm: A N\n{rams}\nfixed frame")
+}
+
+test "a ram needs a name, one colon and two different pins" {
+  rest = each("", "lift M N", ": M N", "lift:", "lift: M", "lift: M M", "lift: M N A", "a: M b: N")
+  expect refusal_with("ram {rest}")
+    == "line 3: expected a name, one colon and two different pins, as in 'ram lift: K L'"
+}
+
+test "a ram's pin has to be on a link, even if another ram has it too" {
+  expect refusal_with(each("ram lift: M Nose", "ram lift: Nose M\nram tilt: Nose N"))
+    == "line 3: this ram's pin 'Nose' isn't on any link"
+  expect refusal("ram lift: K L") == "line 1: this ram's pin 'K' isn't on any link"
+}
+
+test "a ram can't share its name, whichever comes first, and can't be fixed" {
+  expect refusal_with("ram arm: M N") == "line 3: there's already a link called 'arm'"
+  expect refusal_with("ram lift: M N\n{each("ram", "link")} lift: A N")
+    == "line 4: there's already a ram called 'lift', on line 3"
+  expect refusal("link frame: M N\nfixed lift\nram lift: M N")
+    == "line 2: 'lift' is a ram, and only a link can be fixed"
 }

@@ -1,13 +1,27 @@
-// Which links are pinned together. Links and pins are numbered in the order that they were listed.
+// Which links are pinned together. Links, rams and pins are numbered in the order that they were
+// listed, but only a link can give a pin its number.
 import graph
 
 pub data Link { name: Text, pins: List<Size> }
   where pins.size > 0 and every at, pin in pins { not pins[..at].has(pin) }
 
-pub data Mechanism { title: Text?, pin_names: List<Text>, links: List<Link>, fixed: Size }
+// A ram is given as the bar that it's like when it's held. It floats everywhere but in the
+// mechanism that `with_rams_held` returns.
+pub data Mechanism {
+  title: Text?,
+  pin_names: List<Text>,
+  links: List<Link>,
+  fixed: Size,
+  rams: List<Link> = [],
+}
   where fixed < links.size,
     every link in links {
       every pin in link.pins { pin < pin_names.size }
+    },
+    every ram in rams {
+      ram.pins.size == 2 and every pin in ram.pins {
+        any link in links { link.pins.has(pin) }
+      }
     }
 
 pub spec fn Link.is_on(self, pin: Int) -> Bool {
@@ -84,6 +98,11 @@ pub fn Mechanism.joint_count(self) -> Int {
 }
 
 pub fn Mechanism.is_grounded(self, pin: Size) -> Bool { @links[@fixed].pins.has(pin) }
+
+// Each ram becomes a bar, and they're numbered after the links.
+pub fn Mechanism.with_rams_held(self) -> Mechanism {
+  Mechanism { ..self, links: @links + @rams, rams: [] }
+}
 
 // The groups of links that would still hang together if the fixed link were taken away.
 pub fn Mechanism.branches(self) -> List<List<Size>> {

@@ -128,10 +128,11 @@ fn surplus(mechanism: Mechanism, found: Rigidity) -> List<Finding> {
   findings
 }
 
-// A mistyped pin shows up as one of these.
+// A mistyped pin shows up as one of these. A ram shares pins and connects links as a bar would.
 fn likely_slips(mechanism: Mechanism) -> List<Finding> {
+  held = mechanism.with_rams_held()
   var findings = List<Finding>(), holes = List<Text>()
-  for pin, links in mechanism.links_by_pin() {
+  for pin, links in held.links_by_pin() {
     if links.size == 1 {
       holes.push("{mechanism.pin_names[pin]} (on {names_of(mechanism, links)})")
     }
@@ -141,11 +142,9 @@ fn likely_slips(mechanism: Mechanism) -> List<Finding> {
     findings.push(Finding { heading: "Unshared pins", detail: holes.join(", ") })
   }
 
-  for links in mechanism.branches() {
-    if links.any(link => mechanism.links[link].pins.any(pin => mechanism.is_grounded(pin))) {
-      continue
-    }
-
+  for branch in held.branches() {
+    if branch.any(link => held.links[link].pins.any(pin => mechanism.is_grounded(pin))) { continue }
+    links = branch.filter(link => link < mechanism.links.size)
     findings.push(Finding {
       heading: "Loose",
       detail: "{names_of(mechanism, links)} (not connected to the frame, which accounts for 3 motions)",

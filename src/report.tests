@@ -95,3 +95,13 @@ test "a surplus bar with a comma in its name doesn't read as two other bars" {
     .lines()
     .has(`Surplus bars: "stay, spare" (leaving it out frees nothing)`)
 }
+
+test "a ram's pins aren't unshared" {
+  expect details("AM ANT M-N", "Unshared pins") == ["T (on ant)"]
+}
+
+test "a ram connects links as a bar would, but isn't named as loose" {
+  expect details(each("AM CD M-C", "AM CD EF D-E F-M", "AM A-M"), "Loose").is_empty()
+  expect details("AM CD EF D-E", "Loose")
+    == ["cd, ef (not connected to the frame, which accounts for 3 motions)"]
+}

@@ -10,13 +10,14 @@ pub const peaucellier = "OQ QP OA OB PA PB AT BT"
 pub const jansen_leg = "OF OM MA MC FAB FC BD CDE"
 
 // Each word is a link, and its letters are its pins. The first link is fixed. A link is named by
-// its word in lower case, with a ' added if that's taken.
+// its word in lower case, with a ' added if that's taken. A word such as K-L is a ram.
 pub fn listing_of(words: Str) -> Text {
   var text = "", names = List<Text>()
   for word in words.words() {
     var name = word.lower_ascii()
     while names.has(name) { name += "'" }
-    text += "link {name}: {word.char_list().map(pin => "{pin}").join(" ")}\n"
+    pins = word.replace("-", "").char_list().map(pin => "{pin}").join(" ")
+    text += "{if word.has('-') { "ram" } else { "link" }} {name}: {pins}\n"
     names.push(name)
   }
 
