@@ -2,6 +2,7 @@
 import unicode
 import unicode/wrapping
 import ./mechanism { Link, Mechanism }
+import ./rams { Held }
 import ./rigidity { Rigidity }
 
 pub const caveat: List<Text> = [
@@ -13,7 +14,7 @@ const text_columns = 78.0
 
 // If a finding is about a cluster, `shaded_like` is one of its links.
 pub data Finding { heading: Text, detail: Text, shaded_like: Size? = none }
-pub data Report { title: Text, verdict: Text, findings: List<Finding> }
+pub data Report { title: Text, verdict: Text, held_verdict: Text?, findings: List<Finding> }
 
 pub fn Report.of(mechanism: Mechanism, found: Rigidity) -> Report {
   spec joints = mechanism.joint_count()
@@ -29,15 +30,19 @@ pub fn Report.of(mechanism: Mechanism, found: Rigidity) -> Report {
   Report {
     title: mechanism.title else "Linkage",
     verdict: verdict_for(found.motions),
+    held_verdict: found.held.map(held => "With the rams held, {motions_left(held.motions)}"),
     findings: counts(mechanism, found)
       + clusters(mechanism, found)
       + surplus(mechanism, found)
+      + rams_held(mechanism, found)
       + likely_slips(mechanism),
   }
 }
 
 pub fn Report.plain_text(self) -> Text {
-  var lines: List<Text> = [@title, @verdict, ""]
+  var lines: List<Text> = [@title, @verdict]
+  if @held_verdict is some(verdict) { lines.push(verdict) }
+  lines.push("")
   for finding in @findings {
     lines.push(wrapped("{finding.heading}: {finding.detail}").join("\n  "))
   }
@@ -50,9 +55,10 @@ fn wrapped(text: Str) -> List<Text> {
 }
 
 fn verdict_for(motions: Int) -> Text {
-  if motions == 0 { return "It can't move: 0 motions are left." }
-  "It can move: {motions.with_noun("motion is", "motions are")} left."
+  "It {if motions == 0 { "can't" } else { "can" }} move: {motions_left(motions)}"
 }
+
+fn motions_left(motions: Int) -> Text { "{motions.with_noun("motion is", "motions are")} left." }
 
 // Findings put commas between names, so a name that has one of its own is quoted, as in CSV. An
 // inch mark needs no quotes.
@@ -123,6 +129,16 @@ fn surplus(mechanism: Mechanism, found: Rigidity) -> List<Finding> {
       heading: "Or instead",
       detail: "{advice} {names_of(mechanism, others)}",
     })
+  }
+
+  findings
+}
+
+fn rams_held(mechanism: Mechanism, found: Rigidity) -> List<Finding> {
+  held = found.held else return []
+  var findings = List<Finding>()
+  if held.motions > 0 {
+    findings.push(Finding { heading: "Still free", detail: names_of(mechanism, held.still_free) })
   }
 
   findings

@@ -1,5 +1,6 @@
+import random
 import ./listing
-import ./samples { large_mechanism, pinned, random_mechanism }
+import ./samples { large_mechanism, pinned, random_mechanism, with_random_rams }
 import ./velocity_model as model
 
 fn report_on(words: Str) -> Report {
@@ -104,4 +105,48 @@ test "a ram connects links as a bar would, but isn't named as loose" {
   expect details(each("AM CD M-C", "AM CD EF D-E F-M", "AM A-M"), "Loose").is_empty()
   expect details("AM CD EF D-E", "Loose")
     == ["cd, ef (not connected to the frame, which accounts for 3 motions)"]
+}
+
+test "a second verdict and the links that are still free are given only if there are rams" {
+  expect report_on("AM AN M-N").held_verdict == "With the rams held, 0 motions are left."
+  expect report_on("AM AN N M-N").held_verdict == "With the rams held, 1 motion is left."
+  expect report_on("AM AN").held_verdict is none
+  expect details("AM AN N A M-N", "Still free") == ["n, a"]
+  expect details(each("AM AN M-N", "AM AN"), "Still free").is_empty()
+}
+
+fn lines_for(keyword: Str, links: [Link], mechanism: Mechanism) -> List<Text> {
+  links.map(
+    link => "{keyword} {link.name}: {link.pins.map(pin => mechanism.pin_names[pin]).join(" ")}"
+  )
+}
+
+// All that's said of a list that rams mustn't change.
+fn floating_part(lines: [Text]) -> (Text, List<Finding>, List<List<Size>>) {
+  mechanism = listing.parse(lines.join("\n"))
+  found = rigidity.analyze(mechanism)
+  summary = Report.of(mechanism, found)
+  findings = summary.findings.filter(
+    finding => not ["Ram", "Still", "Unshared", "Loose"].any(
+      word => finding.heading.starts_with(word)
+    )
+  )
+  (summary.verdict, findings, found.pieces)
+}
+
+test "wherever rams are listed, they change no verdict, count, cluster, surplus bar or piece" {
+  seed = each(0..500)
+  mechanism = with_random_rams(random_mechanism(seed), seed)
+  var lines = lines_for("link", mechanism.links, mechanism), rng = random.new(seed)
+  lines.push("fixed {mechanism.links[mechanism.fixed].name}")
+  without_rams = floating_part(lines)
+  for ram in lines_for("ram", mechanism.rams, mechanism) {
+    lines.insert(rng.below(lines.size + 1), ram)
+    expect floating_part(lines) == without_rams
+  }
+}
+
+test "a ram's pin keeps its only link, though that link would be surplus without the pin" {
+  expect details("AM ABC BCN M-N", "Surplus bars")
+    == ["none, though it's overbraced, so some holes have to line up exactly"]
 }

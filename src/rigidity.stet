@@ -2,8 +2,10 @@
 import ./laman { Framework }
 import ./mechanism { Mechanism }
 import ./pebbles { Game }
+import ./rams { Held }
 import ./skeleton { Skeleton, no_pin_is_lost }
 
+// The rams float, in all but `held`.
 pub type Rigidity {
   pub readonly motions: Int,                 // with the fixed link held still
   pub readonly redundant_constraints: Size,  // the distances that the game refused
@@ -12,6 +14,7 @@ pub type Rigidity {
   pub readonly pieces: List<List<Size>>,
   pub readonly dispensable: List<Size>,  // Any one of these links could be left out.
   pub readonly surplus: List<Size>,      // Any or all of these could be left out.
+  pub readonly held: Held?,              // none if there are no rams
   // What the game was played on, and the distances that it kept.
   pub readonly skeleton: ProofOnly<Skeleton>,
   pub readonly basis: ProofOnly<Framework>,
@@ -89,6 +92,7 @@ pub fn analyze(mechanism: Mechanism) -> Rigidity {
     pieces,
     dispensable,
     surplus,
+    held: rams.hold(mechanism),
     skeleton: proof_only(skeleton),
     basis: proof_only(game.kept),
   }
@@ -97,7 +101,7 @@ pub fn analyze(mechanism: Mechanism) -> Rigidity {
 // The pieces that have more than one link.
 pub fn Rigidity.clusters(self) -> List<List<Size>> { @pieces.filter(piece => piece.size > 1) }
 
-fn motions_left(game: Game) -> Int { game.free_pebbles() - pebbles.freedoms_of_a_body }
+pub fn motions_left(game: Game) -> Int { game.free_pebbles() - pebbles.freedoms_of_a_body }
 
 fn rigid_pieces(skeleton: Skeleton, edit game: Game, fixed: Size) -> List<List<Size>> {
   proved require game.kept.point_count == skeleton.point_count

@@ -1,7 +1,7 @@
 // Mechanisms for the tests to share.
 import random
 import ./listing
-import ./mechanism { Mechanism }
+import ./mechanism { Link, Mechanism }
 
 pub const four_bar = "AD AB BC CD"
 pub const watt_six_bar = "ADG AB BC CDE EF FG"
@@ -54,4 +54,13 @@ pub fn large_mechanism(seed: Int) -> Mechanism {
   }
 
   listing.parse(text + "fixed l{rng.below(link_count)}\n")
+}
+
+// Adds up to six rams between any of the pins. A mechanism with just one pin gives way to another.
+pub fn with_random_rams(mechanism: Mechanism, seed: Int) -> Mechanism {
+  var rng = random.new(-1 - seed)
+  pins: List<Size> = List.filled_by(mechanism.pin_names.size, pin => pin)
+  if pins.size < 2 { return pinned("A AB A-B") }
+  rams = List.filled_by(rng.between(1, 6), at => Link { name: "r{at}", pins: rng.sample(pins, 2) })
+  Mechanism { ..mechanism, rams }
 }

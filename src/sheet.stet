@@ -40,6 +40,7 @@ fn compose(mechanism: Mechanism, found: Rigidity, plan: Sketch) -> Text {
   var page = Page { width: max(picture.high.x - picture.low.x, min_width) }
   page.add_text(summary.title, :title)
   page.add_text(summary.verdict, :verdict)
+  if summary.held_verdict is some(verdict) { page.add_text(verdict, :verdict) }
   page.add_rule()
   page.add_drawing(picture)
   page.add_key()
