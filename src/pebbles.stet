@@ -73,6 +73,13 @@ pub fn Game.hold_apart(edit self, a: Size, b: Size) -> Bool {
   true
 }
 
+// Whether the distances so far already fix this one.
+pub fn Game.is_held_apart(edit self, a: Size, b: Size) -> Bool {
+  require a != b
+
+  @gather(a, b) == freedoms_of_a_body
+}
+
 // Flags each point that can move while `a` and `b`, which have been held apart, stay still.
 pub fn Game.moving_against(edit self, a: Size, b: Size) -> List<Bool> {
   require a != b

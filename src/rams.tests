@@ -32,3 +32,50 @@ test "the motions and the free links with the rams held match the velocity equat
   expect held.still_free == model_free_links(mechanism, mechanism.rams)
   expect held.still_free.is_empty() == (held.motions == 0)
 }
+
+// The ticket's words, on the velocity equations.
+fn model_roles(mechanism: Mechanism) -> List<Role> {
+  (links, rams) = (mechanism.links, mechanism.rams)
+  var working = List<Link>()
+  for at, ram in rams {
+    if model.motions(links + rams[..at + 1]) < model.motions(links + rams[..at]) {
+      working.push(ram)
+    }
+  }
+
+  rams.map(ram => {
+    if working.has(ram) {
+      still_free = model_free_links(mechanism, working)
+      freed = model_free_links(mechanism, working.filter(other => other != ram))
+      return :moves(freed.filter(link => not still_free.has(link)))
+    }
+
+    if not model_can_stroke(ram, links) { return :cannot_stroke }
+    rivals = working.filter(
+      floating => model_can_stroke(ram, links + working.filter(other => other != floating))
+    )
+    :fights(rivals.filter_map(rival => rams.find(rival)))
+  })
+}
+
+fn model_can_stroke(ram: Link, bars: [Link]) -> Bool {
+  model.motions(bars + [ram]) < model.motions(bars)
+}
+
+test "what each ram moves or fights matches the velocity equations" {
+  mechanism = sample(each(0..1000))
+  expect held_of(mechanism).roles == model_roles(mechanism)
+}
+
+test "the samples have every kind of role" {
+  roles = List.filled_by(1000, seed => held_of(sample(seed))).flat_map(held => held.roles)
+  expect roles.count(role => role is :moves([])) >= 50
+  expect roles.count(role => role is :moves([_, _, ..])) >= 50
+  expect roles.count(role => role is :cannot_stroke) >= 50
+  expect roles.count(role => role is :fights([_, _, ..])) >= 50
+  expect not roles.has(:fights([]))
+}
+
+test "a ram can't stroke across one link, even a loose one, and its twin doesn't fight it" {
+  expect held_of(pinned("AM CD A-M C-D D-C")).roles == List.filled(3, Role.cannot_stroke)
+}

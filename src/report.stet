@@ -2,7 +2,7 @@
 import unicode
 import unicode/wrapping
 import ./mechanism { Link, Mechanism }
-import ./rams { Held }
+import ./rams { Role }
 import ./rigidity { Rigidity }
 
 pub const caveat: List<Text> = [
@@ -137,11 +137,27 @@ fn surplus(mechanism: Mechanism, found: Rigidity) -> List<Finding> {
 fn rams_held(mechanism: Mechanism, found: Rigidity) -> List<Finding> {
   held = found.held else return []
   var findings = List<Finding>()
+  for index, ram in mechanism.rams {
+    findings.push(Finding {
+      heading: "Ram {index + 1}",
+      detail: "{name_of(ram)} ({describe(held.roles[index], mechanism)})",
+    })
+  }
+
   if held.motions > 0 {
     findings.push(Finding { heading: "Still free", detail: names_of(mechanism, held.still_free) })
   }
 
   findings
+}
+
+fn describe(role: Role, mechanism: Mechanism) -> Text {
+  match role {
+    :moves([]) => "moves only links that are still free"
+    :moves(links) => "moves {names_of(mechanism, links)}"
+    :cannot_stroke => "can't stroke, as its pins are locked together"
+    :fights(rivals) => "fights {rivals.map(ram => name_of(mechanism.rams[ram])).join(", ")}"
+  }
 }
 
 // A mistyped pin shows up as one of these. A ram shares pins and connects links as a bar would.

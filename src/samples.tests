@@ -56,11 +56,11 @@ pub fn large_mechanism(seed: Int) -> Mechanism {
   listing.parse(text + "fixed l{rng.below(link_count)}\n")
 }
 
-// Adds up to six rams between any of the pins. A mechanism with just one pin gives way to another.
+// Adds up to ten rams between any of the pins. A mechanism with just one pin gives way to another.
 pub fn with_random_rams(mechanism: Mechanism, seed: Int) -> Mechanism {
   var rng = random.new(-1 - seed)
   pins: List<Size> = List.filled_by(mechanism.pin_names.size, pin => pin)
   if pins.size < 2 { return pinned("A AB A-B") }
-  rams = List.filled_by(rng.between(1, 6), at => Link { name: "r{at}", pins: rng.sample(pins, 2) })
+  rams = List.filled_by(rng.between(1, 10), at => Link { name: "r{at}", pins: rng.sample(pins, 2) })
   Mechanism { ..mechanism, rams }
 }
