@@ -6,6 +6,7 @@ import ./figure { Figure }
 import ./geometry { Vec }
 import ./mechanism { Mechanism }
 import ./pose { Point }
+import ./rigidity { Rigidity }
 import ./search
 
 const branch_spacing = 0.9
@@ -14,17 +15,20 @@ const branch_spacing = 0.9
 pub fn arrange(
   mechanism: Mechanism,
   figure: Figure,
-  motions: Int,
+  found: Rigidity,
   bar_length: F64,
   seed: Int,
 ) -> List<Point> {
   claim result.size == figure.node_count and pose.is_nondegenerate(result)
-  claim pose.motions_at(mechanism, result) == motions
+  claim pose.motions_at(mechanism, result) == found.motions
+  claim if found.held is some(held) {
+    pose.motions_at(mechanism.with_rams_held(), result) == held.motions
+  }
 
   var rng = random.new(seed)
   wanted =
     side_by_side(mechanism, figure, edit rng).map(position => nearest_point(position * bar_length))
-  pose.choose(mechanism, motions, wanted, edit rng)
+  pose.choose(mechanism, found, wanted, edit rng)
 }
 
 fn nearest_point(position: Vec) -> Point {

@@ -3,7 +3,7 @@ import ./samples { pinned }
 
 fn positions_for(words: Str, seed: Int) -> List<Vec> {
   mechanism = pinned(words)
-  arrange(mechanism, Figure.of(mechanism), rigidity.analyze(mechanism).motions, 150.0, seed)
+  arrange(mechanism, Figure.of(mechanism), rigidity.analyze(mechanism), 150.0, seed)
     .map(position_of)
 }
 

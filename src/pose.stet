@@ -2,6 +2,7 @@
 // this is decided without rounding, about the very positions that are drawn.
 import random { Rng }
 import ./mechanism { Mechanism }
+import ./rigidity { Rigidity }
 
 const min_gap = 40
 const prime = 2_147_483_647
@@ -30,13 +31,23 @@ pub spec fn is_nondegenerate(points: [Point]) -> Bool {
 }
 
 // `wanted` begins with a position for each pin. Any further points are kept clear in the same way.
-pub fn choose(mechanism: Mechanism, motions: Int, wanted: [Point], edit rng: Rng) -> List<Point> {
+pub fn choose(
+  mechanism: Mechanism,
+  found: Rigidity,
+  wanted: [Point],
+  edit rng: Rng,
+) -> List<Point> {
   claim result.size == wanted.size and is_nondegenerate(result)
-  claim motions_at(mechanism, result) == motions
+  claim motions_at(mechanism, result) == found.motions
+  claim if found.held is some(held) {
+    motions_at(mechanism.with_rams_held(), result) == held.motions
+  }
 
   for shake in 0..max_attempts {
     points = settle(wanted, shake, edit rng)
-    if motions_at(mechanism, points) == motions { return points }
+    if motions_at(mechanism, points) != found.motions { continue }
+    held = found.held else return points
+    if motions_at(mechanism.with_rams_held(), points) == held.motions { return points }
   }
 
   panic("no pose has the motions that the pebble game counted")

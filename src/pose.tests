@@ -1,5 +1,4 @@
-import ./rigidity
-import ./samples { pinned, random_mechanism }
+import ./samples { pinned, random_mechanism, with_random_rams }
 import ./velocity_model as model
 
 fn points_at(pairs: [(Int, Int)]) -> List<Point> { pairs.map(((x, y)) => Point { x, y }) }
@@ -7,7 +6,8 @@ fn points_at(pairs: [(Int, Int)]) -> List<Point> { pairs.map(((x, y)) => Point {
 test "a clear pose is kept as it is" {
   wanted = points_at([(0, 0), (200, 0), (20, 100), (170, 140)])
   var rng = random.new(1)
-  expect choose(pinned(samples.four_bar), 1, wanted, edit rng) == wanted
+  mechanism = pinned(samples.four_bar)
+  expect choose(mechanism, rigidity.analyze(mechanism), wanted, edit rng) == wanted
 }
 
 test "a plate on three parallel bars can move, so that pose is changed" {
@@ -17,7 +17,27 @@ test "a plate on three parallel bars can move, so that pose is changed" {
   expect motions_at(mechanism, parallel) == 1
 
   var rng = random.new(1)
-  expect motions_at(mechanism, choose(mechanism, 0, parallel, edit rng)) == 0
+  expect motions_at(mechanism, choose(mechanism, rigidity.analyze(mechanism), parallel, edit rng))
+    == 0
+}
+
+test "so is a pose that's only special once its rams are held" {
+  mechanism = pinned("ABC DEF AD BE C-F")
+  parallel = points_at([(0, 0), (100, 30), (200, 0), (10, 100), (110, 130), (210, 100)])
+  expect model_motions(mechanism, parallel) == (1, 1)
+
+  var rng = random.new(1)
+  chosen = choose(mechanism, rigidity.analyze(mechanism), parallel, edit rng)
+  expect model_motions(mechanism, chosen) == (1, 0)
+}
+
+// With the rams floating, and then held.
+fn model_motions(mechanism: Mechanism, points: [Point]) -> (Int, Int) {
+  places = points.map(point => (point.x, point.y))
+  (
+    model.motions_at(mechanism.links, places),
+    model.motions_at(mechanism.links + mechanism.rams, places),
+  )
 }
 
 test "a flat triangle can start to move, and a proper one can't" {
@@ -26,12 +46,12 @@ test "a flat triangle can start to move, and a proper one can't" {
 }
 
 test "a pose is found even if all the pins start in one place, or in one line" {
-  mechanism = random_mechanism(each(0..200))
+  seed = each(0..200)
+  mechanism = each(random_mechanism(seed), with_random_rams(random_mechanism(seed), seed))
   step = each(0, 50)
   wanted = List.filled_by(mechanism.pin_names.size, pin => Point { x: step * pin, y: 0 })
   var rng = random.new(1)
-  expect choose(mechanism, rigidity.analyze(mechanism).motions, wanted, edit rng).size
-    == wanted.size
+  expect choose(mechanism, rigidity.analyze(mechanism), wanted, edit rng).size == wanted.size
 }
 
 test "a pose's motions match the model's, even with pins in line or on top of each other" {

@@ -27,7 +27,7 @@ fn scattered_sheet(mechanism: Mechanism, seed: Int) -> Text {
   wanted = List.filled_by(figure.node_count, _ => Point { x: rng.below(side), y: rng.below(side) })
   compose(mechanism, found, Sketch {
     figure,
-    positions: pose.choose(mechanism, found.motions, wanted, edit rng).map(layout.position_of),
+    positions: pose.choose(mechanism, found, wanted, edit rng).map(layout.position_of),
     shades: shades.of_links(found.pieces, mechanism.links.size),
   })
 }

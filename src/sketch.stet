@@ -29,7 +29,7 @@ pub fn Sketch.of(mechanism: Mechanism, found: Rigidity, seed: Int) -> Sketch {
   }
 
   figure = Figure.of(mechanism)
-  points = layout.arrange(mechanism, figure, found.motions, bar_length(mechanism), seed)
+  points = layout.arrange(mechanism, figure, found, bar_length(mechanism), seed)
   Sketch {
     figure,
     positions: points.map(layout.position_of),
