@@ -6,6 +6,7 @@ import ./figure { Shape }
 import ./geometry { Vec }
 import ./labels
 import ./mechanism { Mechanism }
+import ./ram_shape { RamShape }
 import ./rigidity { Rigidity }
 import ./sketch { Sketch, hole_radius, outline_width, pedestal_under, pivot_radius }
 import ./svg { ink, xy }
@@ -18,7 +19,7 @@ const beam_overhang = 70.0
 pub data Drawing { body: Html, low: Vec, high: Vec }
 
 pub fn Drawing.of(mechanism: Mechanism, found: Rigidity, sketch: Sketch) -> Drawing {
-  (low, high) = geometry.bounds(sketch.positions)
+  (low, high) = sketch.bounds()
   beam_left = vec2(low.x - beam_overhang, sketch.ground_level())
   beam_width = high.x - low.x + 2.0 * beam_overhang
   var layers: List<Html> = [fixed_link(mechanism, sketch, beam_left, beam_width)]
@@ -32,14 +33,18 @@ pub fn Drawing.of(mechanism: Mechanism, found: Rigidity, sketch: Sketch) -> Draw
     layers.push(shaded(link, sketch.shades[link], outline))
   }
 
-  for pin, links in mechanism.links_by_pin() {
+  for index, shape in sketch.figure.rams {
+    layers.push("<g id='ram-{index + 1}'>{ram(shape, sketch.positions)}</g>\n")
+  }
+
+  for pin, links in mechanism.with_rams_held().links_by_pin() {
     symbol = if links.size > 1 { pivot(sketch.positions[pin]) } else { hole(sketch.positions[pin]) }
     layers.push("<g id='pin-{pin + 1}'>{symbol}</g>\n")
   }
 
   beam = [0.0, beam_width].map(along => beam_left + vec2(along, -beam_depth / 2.0))
   names = labels.place(mechanism, sketch, beam)
-  (first, last) = geometry.bounds(beam + sketch.positions + names.flat_map(label => label.ends()))
+  (first, last) = geometry.bounds(beam + [low, high] + names.flat_map(label => label.ends()))
   Drawing {
     body: "{inked(Html.join(layers))}{names.map(label => label.svg())}",
     low: first - vec2(0.0, 24.0),
@@ -79,6 +84,16 @@ pub fn link_outline(shape: Shape, positions: [Vec], is_surplus: Bool) -> Html {
   path = svg.path_around(ring, shape.form.margin)
   if not is_surplus { return "<path d='{path}'/>" }
   "<path d='{path}' stroke='{surplus_red}' stroke-width='2.5' stroke-dasharray='8 5'/>"
+}
+
+// Neither white nor ink is ever a link's shade.
+pub fn ram(shape: RamShape, positions: [Vec]) -> Html {
+  rods = shape.rods(positions).map(rod => polygon(rod, ink))
+  "{rods}{polygon(shape.barrel(positions), "white")}"
+}
+
+fn polygon(corners: [Vec], fill: Str) -> Html {
+  "<path d='M{corners.map(xy).join("L")}Z' fill='{fill}'/>"
 }
 
 pub fn pivot(at: Vec) -> Html {

@@ -1,6 +1,7 @@
 // Decides what each link looks like, before anything has a position.
 import ./geometry { Vec }
 import ./mechanism { Mechanism }
+import ./ram_shape { RamShape }
 
 // `margin` is how many pixels the steel reaches beyond the nodes.
 pub table Form | margin: F64 {
@@ -24,10 +25,15 @@ pub fn Shape.outlines(self, positions: [Vec]) -> List<List<Vec>> {
 
 // The nodes are the pins, followed by the corners that only the drawing has. There's a shape for
 // each link.
-pub data Figure { node_count: Size, shapes: List<Shape> }
+pub data Figure { node_count: Size, shapes: List<Shape>, rams: List<RamShape> }
 
 pub fn Figure.of(mechanism: Mechanism) -> Figure {
-  var figure = Figure { node_count: mechanism.pin_names.size, shapes: [] }
+  var figure = Figure {
+    node_count: mechanism.pin_names.size,
+    shapes: [],
+    rams: ram_shape.shapes_of(mechanism),
+  }
+
   for index, link in mechanism.links {
     shape = shape_of(mechanism, index, figure.node_count)
     figure.node_count += shape.nodes.size - link.pins.size

@@ -6,6 +6,11 @@ pub type Vec = Vec2<F64>
 
 pub fn direction(angle: F64) -> Vec { vec2(angle.cos(), angle.sin()) }
 
+// The unit vector along this one or against it, whichever doesn't point left.
+pub fn rightward(along: Vec) -> Vec {
+  (if along.x < 0.0 { -along } else { along }).normalize_or_zero()
+}
+
 // The lowest and the highest corner of the box around some points.
 pub fn bounds(points: [Vec]) -> (Vec, Vec) {
   var low = points[0], high = points[0]
@@ -22,8 +27,8 @@ pub fn turn(a: Vec, b: Vec, c: Vec) -> F64 { (b - a).cross(c - a) }
 
 // Andrew's monotone chain.
 pub fn convex_hull(points: [Vec]) -> List<Vec> {
-  rightward = points.sorted_by(point => (point.x, point.y))
-  left_turns(rightward) + left_turns(rightward.reversed())
+  in_order = points.sorted_by(point => (point.x, point.y))
+  left_turns(in_order) + left_turns(in_order.reversed())
 }
 
 // Half of a hull, without its last point, which begins the other half.

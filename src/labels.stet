@@ -9,14 +9,15 @@ import ./sketch { Sketch, lettering_size }
 import ./svg { number }
 
 const pivot_clearance = 16.0
+const barrel_padding = 4.0
 
 // `axis` is the direction of the writing. `drawback` counts against a place even if it's clear.
 pub data Label { text: Text, center: Vec, axis: Vec, size: F64, is_pin: Bool, drawback: F64 }
 
-// Something that a label should stay `margin` away from.
+// Something that a label should stay `margin` away from. In `link`, rams come after the links.
 data Obstacle { outline: List<Vec>, margin: F64, weight: F64, link: Int? = none }
 
-// There's a label for each link, and then one for each pin.
+// There's a label for each link, then one for each ram, and then one for each pin.
 pub fn place(mechanism: Mechanism, sketch: Sketch, beam: [Vec]) -> List<Label> {
   var labels = List<Label>(), obstacles = obstacles_in(mechanism, sketch)
   for index, link in mechanism.links {
@@ -36,6 +37,14 @@ pub fn place(mechanism: Mechanism, sketch: Sketch, beam: [Vec]) -> List<Label> {
     )
   }
 
+  for index, ram in mechanism.rams {
+    // A name keeps clear of the pivots at a bar's ends, and a barrel has none.
+    (start, end) = sketch.figure.rams[index].barrel_ends(sketch.positions)
+    spare = (end - start).normalize_or_zero() * (pivot_clearance - barrel_padding)
+    places = places_on([start - spare, end + spare], ram.name)
+    labels.push(take_clearest(places, mechanism.links.size + index, edit obstacles))
+  }
+
   for pin, name in mechanism.pin_names {
     labels.push(take_clearest(places_around(sketch.positions[pin], name), none, edit obstacles))
   }
@@ -48,6 +57,13 @@ fn obstacles_in(mechanism: Mechanism, sketch: Sketch) -> List<Obstacle> {
   for link, shape in sketch.figure.shapes {
     for outline in sketch.outlines(link) {
       obstacles.push(Obstacle { outline, margin: shape.form.margin + 8.0, weight: 1.0, link })
+    }
+  }
+
+  for index, ram in sketch.figure.rams {
+    link = mechanism.links.size + index
+    for outline in ram.outlines(sketch.positions) {
+      obstacles.push(Obstacle { outline, margin: 8.0, weight: 3.0, link })
     }
   }
 
@@ -90,7 +106,7 @@ fn places_on(outline: [Vec], text: Str) -> List<Label> {
     2.0 * (Form.plate.margin - geometry.clearance(outline, middle))
   }
 
-  axis = if is_bar { rightward(outline[1] - outline[0]) } else { vec2(1.0, 0.0) }
+  axis = if is_bar { geometry.rightward(outline[1] - outline[0]) } else { vec2(1.0, 0.0) }
   largest = min(lettering_size, room / svg.text_width(text, 1.0))
 
   var places = List<Label>()
@@ -112,10 +128,6 @@ fn places_on(outline: [Vec], text: Str) -> List<Label> {
   }
 
   places
-}
-
-fn rightward(along: Vec) -> Vec {
-  (if along.x < 0.0 { -along } else { along }).normalize_or_zero()
 }
 
 // Above the pin and close to it is best.

@@ -32,3 +32,26 @@ test "a long name is shrunk to fit its bar, and not cut" {
   expect labels[1].text == name
   expect labels[1].ends().all(end => geometry.clearance(plan.positions, end) < 1.0)
 }
+
+test "a loader with rams has no crossed links or rams, and nothing crosses a name" {
+  mechanism = listing.parse(samples.loader)
+  (plan, labels) = labels_for(mechanism)
+  outlines = plan.figure.shapes.map(shape => shape.outlines(plan.positions))
+    + mechanism.rams.map(ram => [ram.pins.map(pin => plan.positions[pin])])
+  all = outlines.join([])
+  expect all.all(a => all.all(b => not geometry.sides_cross(a, b)))
+  expect plan.overlaps(mechanism) is none
+
+  expect labels.map(label => label.text)
+    == (mechanism.links + mechanism.rams).map(link => link.name) + mechanism.pin_names
+  for at, label in labels {
+    expect label.size >= 12.0
+    expect labels[..at].all(other => not geometry.sides_cross(label.ends(), other.ends()))
+    for spot in label.ends() + [label.center] {
+      expect labels[..at].all(other => geometry.clearance(other.ends(), spot) >= label.size)
+      for owner, steel in outlines {
+        expect owner == at or steel.all(outline => geometry.clearance(outline, spot) >= 18.0)
+      }
+    }
+  }
+}

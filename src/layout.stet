@@ -10,6 +10,7 @@ import ./rigidity { Rigidity }
 import ./search
 
 const branch_spacing = 0.9
+const ram_length = 1.35
 
 // `bar_length` is the typical distance between a link's pins.
 pub fn arrange(
@@ -38,16 +39,23 @@ fn nearest_point(position: Vec) -> Point {
   }
 }
 
-// Branches only meet through the fixed link, so each gets its own stretch of the ground.
+// Branches only meet through the fixed link, so each gets its own stretch of the ground. A ram is
+// laid out as a long bar.
 fn side_by_side(mechanism: Mechanism, figure: Figure, edit rng: Rng) -> List<Vec> {
   claim result.size == figure.node_count
 
+  held = mechanism.with_rams_held()
   var positions = List.filled(figure.node_count, vec2(0.0, 0.0)), left = 0.0
-  for links in mechanism.branches() {
-    nodes = Set.of(links.flat_map(link => figure.shapes[link].nodes)).keys()
+  for members in held.branches() {
+    links = members.filter(member => member < mechanism.links.size)
+    rams = members[links.size..].map(member => held.links[member].pins)
+    nodes =
+      Set.of(links.flat_map(link => figure.shapes[link].nodes) + rams.flat_map(pins => pins)).keys()
     grounded: List<Size> = mechanism.links[mechanism.fixed].pins.filter_map(pin => nodes.find(pin))
     pedestals = grounded.map(node => Part { form: :ground, nodes: [node], length: pedestal_height })
-    parts = parts_of(figure, links, nodes, edit rng) + pedestals
+    ram_parts =
+      rams.map(pins => Part { form: :bar, nodes: places_in(nodes, pins), length: ram_length })
+    parts = parts_of(figure, links, nodes, edit rng) + ram_parts + pedestals
     found =
       in_reading_order(search.clearest_positions(Branch(nodes.size, parts), edit rng), grounded)
     (low, high) = geometry.bounds(found)
@@ -55,7 +63,7 @@ fn side_by_side(mechanism: Mechanism, figure: Figure, edit rng: Rng) -> List<Vec
     left += high.x - low.x + branch_spacing
   }
 
-  for pin, links in mechanism.links_by_pin() {
+  for pin, links in held.links_by_pin() {
     if links != [mechanism.fixed] { continue }
     positions[pin] = vec2(left, pedestal_height)
     left += branch_spacing
@@ -64,14 +72,17 @@ fn side_by_side(mechanism: Mechanism, figure: Figure, edit rng: Rng) -> List<Vec
   positions
 }
 
-// A branch numbers its nodes by their places in `nodes`. Lengths vary, since equal ones would
-// suggest a special dimension.
+// A branch numbers its nodes by their places in `nodes`.
+fn places_in(nodes: [Size], wanted: [Size]) -> List<Size> {
+  wanted.map(node => nodes.find(node) else panic("a branch has its links' and rams' nodes"))
+}
+
+// Lengths vary, since equal ones would suggest a special dimension.
 fn parts_of(figure: Figure, links: [Size], nodes: [Size], edit rng: Rng) -> List<Part> {
   var parts = List<Part>()
   for link in links {
     shape = figure.shapes[link]
-    local: List<Size> =
-      shape.nodes.map(node => nodes.find(node) else panic("a branch has its links' nodes"))
+    local = places_in(nodes, shape.nodes)
     is_bent = shape.form is :bar and local.size > 2
     length = if is_bent { 0.75 } else { 0.9 + 0.45 * rng.float() }
     if shape.form is :plate {

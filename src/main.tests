@@ -263,21 +263,8 @@ test "the straps on both sides of a blade are surplus" with scenarios {
 }
 
 test "a loader's lift ram moves all of it, and its tilt ram moves the bucket" with scenarios {
-  list = """
-    title Front loader
-    link mast: A B K
-    link boom: A C D E L
-    link level rod: B F
-    link bell crank: C F G
-    link idler: D H
-    link bucket link: H J
-    link bucket: E J lip
-    ram lift: K L
-    ram tilt: G H
-    fixed mast
-    """
   with_tool(() => {
-    expect findings_on(list) == """
+    expect findings_on(samples.loader) == """
       Front loader
       It can move: 2 motions are left.
       With the rams held, 0 motions are left.

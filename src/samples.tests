@@ -9,6 +9,20 @@ pub const stephenson_six_bar = "ADG AB BCE CD EF FG"
 pub const peaucellier = "OQ QP OA OB PA PB AT BT"
 pub const jansen_leg = "OF OM MA MC FAB FC BD CDE"
 
+pub const loader = """
+  title Front loader
+  link mast: A B K
+  link boom: A C D E L
+  link level rod: B F
+  link bell crank: C F G
+  link idler: D H
+  link bucket link: H J
+  link bucket: E J lip
+  ram lift: K L
+  ram tilt: G H
+  fixed mast
+  """
+
 // Each word is a link, and its letters are its pins. The first link is fixed. A link is named by
 // its word in lower case, with a ' added if that's taken. A word such as K-L is a ram.
 pub fn listing_of(words: Str) -> Text {

@@ -2,8 +2,8 @@ import math { tau }
 import random
 import ./figure { Figure }
 import ./pose { Point }
-import ./samples { large_mechanism, pinned, random_mechanism }
-import ./sheet_reader { Reading, read_sheet }
+import ./samples { large_mechanism, pinned, random_mechanism, with_random_rams }
+import ./sheet_reader { DrawnLink, Reading, read_sheet }
 import ./velocity_model as model
 import ./layout
 import ./shades
@@ -38,6 +38,7 @@ fn expect_true_sheet(mechanism: Mechanism, document: Str) {
   expect_true_shades(mechanism, sheet)
   expect_safe_surplus(mechanism, sheet)
   expect_links_on_their_pins(mechanism, sheet)
+  expect_rams_between_their_pins(mechanism, sheet)
   expect_ground_symbols(mechanism, sheet)
   expect_general_pose(mechanism, sheet)
   expect_overlaps_named(mechanism, sheet)
@@ -93,7 +94,9 @@ fn expect_nothing_lost(mechanism: Mechanism, left_out: [Text]) {
 
 fn expect_links_on_their_pins(mechanism: Mechanism, sheet: Reading) {
   for pin, drawn in sheet.pins {
-    expect drawn.is_pivot == (mechanism.links.count(link => link.pins.has(pin)) > 1)
+    expect drawn.is_pivot
+      == (mechanism.links.count(link => link.pins.has(pin)) > 1
+        or mechanism.rams.any(ram => ram.pins.has(pin)))
   }
 
   for index, link in mechanism.links {
@@ -108,13 +111,42 @@ fn expect_links_on_their_pins(mechanism: Mechanism, sheet: Reading) {
   }
 }
 
+fn expect_rams_between_their_pins(mechanism: Mechanism, sheet: Reading) {
+  expect sheet.rams.size == mechanism.rams.size
+  for index, ram in mechanism.rams {
+    drawn = sheet.rams[index]
+    expect drawn.paths.size >= 2 and sheet.links.all((_, link) => link.fill != drawn.fill)
+    expect ram.pins.all(pin => drawn.distance_to(sheet.pins[pin].center) < 1.0)
+
+    // Its name is on its barrel, and the barrel is clear of a twin and of a straight bar.
+    barrel = drawn.paths[drawn.paths.size - 1]
+    expect DrawnLink { ..drawn, paths: [barrel] }.covers(sheet.labels[ram.name])
+    spots = barrel[0] + [sheet.labels[ram.name]]
+    for other, twin in mechanism.rams {
+      if other == index or twin.pins.sorted() != ram.pins.sorted() { continue }
+      expect spots.all(spot => sheet.rams[other].distance_to(spot) > 3.0)
+    }
+
+    for other, bar in mechanism.links {
+      if other == mechanism.fixed or bar.pins.sorted() != ram.pins.sorted() { continue }
+      middle = sheet.pins[bar.pins[0]].center.mix(sheet.pins[bar.pins[1]].center, 0.5)
+      expect drawn.distance_to(middle) > 16.0
+    }
+  }
+}
+
 fn turned(turns: F64) -> sheet_reader.Spot { vec2((tau * turns).cos(), (tau * turns).sin()) }
 
-// A hatched beam is below all the pins, and carries a triangle up to each fixed pin and no other.
+// A hatched beam is below all the pins and rams, and carries a triangle up to each fixed pin and no
+// other.
 fn expect_ground_symbols(mechanism: Mechanism, sheet: Reading) {
   paths = sheet.links[mechanism.fixed].paths
   [[[left, right, _, bottom]], hatching] = paths[paths.size - 2..] else panic("there's no beam")
   expect sheet.pins.all(pin => pin.center.y + pin.radius < left.y)
+  for ram in sheet.rams {
+    expect ram.paths.all(path => path[0].all(spot => left.x < spot.x < right.x and spot.y < left.y))
+  }
+
   expect hatching.size >= 10
   expect hatching.all(stroke => stroke[0].y == bottom.y and stroke[1].y > bottom.y)
 
@@ -161,6 +193,9 @@ fn expect_general_pose(mechanism: Mechanism, sheet: Reading) {
 
   places = centers.map(center => (whole(center.x), whole(center.y)))
   expect model.motions_at(mechanism.links, places) == model.motions(mechanism.links)
+
+  bars = mechanism.links + mechanism.rams
+  expect model.motions_at(bars, places) == model.motions(bars)
 }
 
 fn whole(pixels: F64) -> Int {
@@ -182,6 +217,23 @@ test "so does a large mechanism's sheet, which has more shades than the palette"
 
 test "so does a sheet with the real layout" {
   mechanism = each(pinned("AD AB BC BE CE CD"), random_mechanism(each(0..8)))
+  expect_true_sheet(mechanism, render(mechanism, rigidity.analyze(mechanism), 1))
+}
+
+test "so does a sheet with rams, and it shows each between its pins" {
+  seed = each(0..200)
+  mechanism = with_random_rams(random_mechanism(seed), seed)
+  expect_true_sheet(mechanism, scattered_sheet(mechanism, seed))
+}
+
+test "so does one with the real layout, wherever its rams are and however many have the same pins" {
+  mechanism = each(
+    pinned("AB A-B"),
+    pinned("AB CD EF D-E"),
+    pinned("AB AC BC B-C C-B B-C"),
+    pinned("AB {"A-B B-A ".repeat(4)}"),
+    with_random_rams(random_mechanism(each(0..4)), 1),
+  )
   expect_true_sheet(mechanism, render(mechanism, rigidity.analyze(mechanism), 1))
 }
 

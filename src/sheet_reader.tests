@@ -11,6 +11,7 @@ pub data Row { heading: Text, swatch: Text? = none, detail: Text = "" }
 
 pub data Reading {
   links: Map<Int, DrawnLink> = Map(),
+  rams: List<DrawnLink> = [],  // Each has its barrel's fill, and that's its last path.
   pins: List<DrawnPin> = [],
   labels: Map<Text, Spot> = Map(),
   rows: List<Row> = [],
@@ -20,12 +21,11 @@ pub fn read_sheet(document: Str) -> Reading {
   var reading = Reading {}
   for line in document.lines() {
     if between(line, "<g id='link-", "'")?.to_int() is some(number) {
-      expect not reading.links.has(number - 1)
-      reading.links[number - 1] = DrawnLink {
-        fill: attribute(line, "fill"),
-        paths: line.split_text("<path").list()[1..].map(path => strokes_of(attribute(path, "d"))),
-        is_dashed: line.contains("stroke-dasharray"),
-      }
+      expect not reading.links.has(number - 1) and reading.rams.is_empty()  // Rams are on top.
+      reading.links[number - 1] = drawn_link(line, attribute(line, "fill"))
+    } else if line.starts_with("<g id='ram-{reading.rams.size + 1}'") {
+      fills = line.split_text("<path").list()[1..].map(path => attribute(path, "fill"))
+      reading.rams.push(drawn_link(line, fills[fills.size - 1]))
     } else if line.starts_with("<g id='pin-{reading.pins.size + 1}'") {
       reading.pins.push(DrawnPin {
         center: vec2(float(attribute(line, "cx")), float(attribute(line, "cy"))),
@@ -46,6 +46,14 @@ pub fn read_sheet(document: Str) -> Reading {
   }
 
   reading
+}
+
+fn drawn_link(line: Str, fill: Str) -> DrawnLink {
+  DrawnLink {
+    fill,
+    paths: line.split_text("<path").list()[1..].map(path => strokes_of(attribute(path, "d"))),
+    is_dashed: line.contains("stroke-dasharray"),
+  }
 }
 
 pub fn Reading.detail(self, heading: Str) -> Text? {

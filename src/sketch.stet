@@ -40,15 +40,22 @@ pub fn Sketch.of(mechanism: Mechanism, found: Rigidity, seed: Int) -> Sketch {
 // Long names get longer bars, up to a point. Beyond it, they get smaller letters.
 fn bar_length(mechanism: Mechanism) -> F64 {
   var length = 170.0
-  for link in mechanism.links {
+  for link in mechanism.links + mechanism.rams {
     length = max(length, svg.text_width(link.name, lettering_size) + 70.0)
   }
 
   min(length, 320.0)
 }
 
+// The corners of the box around the nodes and the rams, which may stand out beyond their pins.
+// They're on whole pixels, so that the beam meets its hatching.
+pub fn Sketch.bounds(self) -> (Vec, Vec) {
+  corners = @figure.rams.flat_map(ram => ram.outlines(@positions).join([]))
+  geometry.bounds(@positions + corners.map(corner => vec2(corner.x.round(), corner.y.round())))
+}
+
 // The top of the beam that stands for the fixed link.
-pub fn Sketch.ground_level(self) -> F64 { geometry.bounds(@positions).0.y - 56.0 }
+pub fn Sketch.ground_level(self) -> F64 { @bounds().0.y - 56.0 }
 
 // The lines and polygons that a link's steel surrounds. The fixed link's are its pedestals' axes.
 pub fn Sketch.outlines(self, link: Size) -> List<List<Vec>> {
@@ -74,8 +81,9 @@ fn Sketch.steel_of(self, link: Size) -> (List<List<Vec>>, F64) {
 
 // In a crowded sketch, a pin may be drawn over a link that it doesn't join, and look like a joint.
 pub fn Sketch.overlaps(self, mechanism: Mechanism) -> Finding? {
-  radii =
-    mechanism.links_by_pin().map(links => if links.size > 1 { pivot_radius } else { hole_radius })
+  radii = mechanism.with_rams_held()
+    .links_by_pin()
+    .map(links => if links.size > 1 { pivot_radius } else { hole_radius })
   var notes = List<Text>()
   for index, link in mechanism.links {
     (outlines, margin) = @steel_of(index)
