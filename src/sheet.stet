@@ -6,6 +6,7 @@ import unicode/wrapping
 import ./drawing { Drawing }
 import ./figure { Shape }
 import ./mechanism { Mechanism }
+import ./ram_shape { RamShape }
 import ./report { Finding, Report }
 import ./rigidity { Rigidity }
 import ./sketch { Sketch }
@@ -43,7 +44,7 @@ fn compose(mechanism: Mechanism, found: Rigidity, plan: Sketch) -> Text {
   if summary.held_verdict is some(verdict) { page.add_text(verdict, :verdict) }
   page.add_rule()
   page.add_drawing(picture)
-  page.add_key()
+  page.add_key(has_rams: not mechanism.rams.is_empty())
   page.add_rule()
   for finding in summary.findings { page.add_finding(finding, plan.shades) }
   if plan.overlaps(mechanism) is some(finding) { page.add_finding(finding, plan.shades) }
@@ -94,12 +95,12 @@ fn Page.add_drawing(edit self, picture: Drawing) {
   @height += picture.high.y - picture.low.y + 36.0
 }
 
-fn Page.add_key(edit self) {
+fn Page.add_key(edit self, has_rams: Bool) {
   middle = vec2(12.0, -@height - 9.0)
   step = vec2(160.0, 0.0)
   ground = middle + step * 2.0
   surplus = middle + step * 3.0
-  symbols: List<Html> = [
+  var symbols: List<Html> = [
     drawing.pivot(middle),
     drawing.hole(middle + step),
     drawing.pedestal(ground + vec2(0.0, 12.0), ground.y - 4.0),
@@ -110,8 +111,16 @@ fn Page.add_key(edit self) {
       true,
     ),
   ]
+  var meanings: List<Str> = ["Pivot", "Unshared pin", "Fixed link", "Surplus bar"]
+  if has_rams {
+    rod_end = middle + step * 4.0 + vec2(12.0, 0.0)
+    ends = [rod_end - vec2(60.0, 0.0), rod_end]
+    symbols.push(drawing.ram(RamShape { from: 0, to: 1, lane: 0 }, ends))
+    meanings.push("Ram")
+  }
+
   @body.push(drawing.inked("<g fill='white'>{symbols}</g>"))
-  for at, meaning in ["Pivot", "Unshared pin", "Fixed link", "Surplus bar"] {
+  for at, meaning in meanings {
     @body.push(text_line(meaning, :note, 34.0 + step.x * F64(at), @height))
   }
 

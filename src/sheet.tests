@@ -159,7 +159,8 @@ fn expect_ground_symbols(mechanism: Mechanism, sheet: Reading) {
   expect tips == mechanism.links[mechanism.fixed].pins.map(pin => sheet.pins[pin].center)
 }
 
-// A pin that's drawn over a link is named unless it joins it, and one that's clear isn't named.
+// A pin that's drawn over a link or a ram is named unless it joins it, and one that's clear isn't
+// named.
 fn expect_overlaps_named(mechanism: Mechanism, sheet: Reading) {
   detail = sheet.detail("Not joints")
   var named = Set<Text>()
@@ -169,11 +170,12 @@ fn expect_overlaps_named(mechanism: Mechanism, sheet: Reading) {
     }
   }
 
-  for index, link in mechanism.links {
+  for index, link in mechanism.links + mechanism.rams {
+    steel = sheet.links.get(index) else sheet.rams[index - mechanism.links.size]
     for pin, drawn in sheet.pins {
       if link.pins.has(pin) { continue }
       is_named = named.swap_remove("{mechanism.pin_names[pin]} over {link.name}")
-      gap = sheet.links[index].distance_to(drawn.center) - drawn.radius
+      gap = steel.distance_to(drawn.center) - drawn.radius
       expect gap >= 0.0 or is_named
       expect gap <= 3.0 or not is_named
     }
@@ -237,15 +239,32 @@ test "so does one with the real layout, wherever its rams are and however many h
   expect_true_sheet(mechanism, render(mechanism, rigidity.analyze(mechanism), 1))
 }
 
-// The rows of a sheet on which each link is named by `pattern`, with its number in place of the N.
-fn rows_with_names(seed: Int, pattern: Str) -> List<Text> {
-  var mechanism = random_mechanism(seed)
+test "a sheet has the report's verdicts and rows, and a ram in its key just if there is one" {
+  seed = each(0..20)
+  mechanism = each(random_mechanism(seed), with_random_rams(random_mechanism(seed), seed))
+  document = scattered_sheet(mechanism, seed)
+  has_rams = not mechanism.rams.is_empty()
+  motions = model.motions(mechanism.links + mechanism.rams)
+  expect document.contains(">With the rams held, {motions} motion") == has_rams
+  expect document.contains(">Ram<") == has_rams
+
+  rows = read_sheet(document).rows.filter(row => row.heading != "Not joints")
+  findings = Report.of(mechanism, rigidity.analyze(mechanism)).findings
+  expect rows.map(row => (row.heading, row.detail))
+    == findings.map(row => (row.heading, row.detail))
+}
+
+// The rows of a sheet on which each link and ram is named by `pattern`, with its number in place of
+// the N.
+fn rows_with_names(take mechanism: Mechanism, seed: Int, pattern: Str) -> List<Text> {
   for index, edit link in mechanism.links { link.name = pattern.replace("N", "{index}") }
+  for index, edit ram in mechanism.rams { ram.name = pattern.replace("N", "r{index}") }
   read_sheet(scattered_sheet(mechanism, seed)).rows.map(row => row.detail)
 }
 
 test "in every row, a name is quoted if it could be taken for more or less than one link" {
   seed = each(0..40)
+  mechanism = each(random_mechanism(seed), with_random_rams(random_mechanism(seed), seed))
   (name, shown) = each(
     (`stay N, spare`, `"stay N, spare"`),
     (`6" stay N, spare`, `"6"" stay N, spare"`),
@@ -253,6 +272,6 @@ test "in every row, a name is quoted if it could be taken for more or less than 
     (`6" stay N`, `6" stay N`),
   )
   [before, after] = shown.split('N').list() else panic("a pattern has one N")
-  expect rows_with_names(seed, name)
-    == rows_with_names(seed, "«N»").map(row => row.replace("«", before).replace("»", after))
+  expect rows_with_names(mechanism, seed, name) == rows_with_names(mechanism, seed, "«N»")
+    .map(row => row.replace("«", before).replace("»", after))
 }

@@ -71,21 +71,23 @@ pub fn pedestal_under(pin: Vec, level: F64) -> List<Vec> {
   [pin, vec2(pin.x - half_width, level), vec2(pin.x + half_width, level)]
 }
 
-// A link as it's drawn: some convex outlines, and how far the steel reaches beyond them.
+// A link as it's drawn: some convex outlines, and how far the steel reaches beyond them. The rams
+// are numbered after the links.
 fn Sketch.steel_of(self, link: Size) -> (List<List<Vec>>, F64) {
-  shape = @figure.shapes[link]
+  shape = @figure.shapes.get(link)
+    else return (@figure.rams[link - @figure.shapes.size].outlines(@positions), 0.0)
   if shape.form is not :ground { return (shape.outlines(@positions), shape.form.margin) }
   level = @ground_level()
   (shape.nodes.map(pin => pedestal_under(@positions[pin], level)), 0.0)
 }
 
-// In a crowded sketch, a pin may be drawn over a link that it doesn't join, and look like a joint.
+// In a crowded sketch, a pin may be drawn over a link or a ram that it doesn't join, and look like
+// a joint.
 pub fn Sketch.overlaps(self, mechanism: Mechanism) -> Finding? {
-  radii = mechanism.with_rams_held()
-    .links_by_pin()
-    .map(links => if links.size > 1 { pivot_radius } else { hole_radius })
+  held = mechanism.with_rams_held()
+  radii = held.links_by_pin().map(links => if links.size > 1 { pivot_radius } else { hole_radius })
   var notes = List<Text>()
-  for index, link in mechanism.links {
+  for index, link in held.links {
     (outlines, margin) = @steel_of(index)
     for pin, name in mechanism.pin_names {
       if link.pins.has(pin) { continue }
