@@ -53,6 +53,12 @@ pub spec fn Framework.locks(self, points: [Size]) -> Bool {
   any group: Group { @is_rigid(group) and group.has_all(points) }
 }
 
+pub spec fn Framework.locks_every_point(self) -> Bool {
+  any group: Group {
+    @is_rigid(group) and every point in 0..@point_count { group.has(point) }
+  }
+}
+
 pub spec fn Framework.with_distance(self, a: Int, b: Int) -> Framework {
   Framework { point_count: @point_count, distances: @distances + [Distance { a, b }] }
 }

@@ -293,3 +293,26 @@ pub proof fn locked_just_to_largest(
     rigid_groups_merge(kept, whole, group)
   }
 }
+
+proof fn whole_has_every_distance(kept: Framework, whole: Group) {
+  require kept.is_independent(), kept.point_count >= 0
+  require every point in 0..kept.point_count { whole.has(point) }
+  claim whole.size(kept.point_count) == kept.point_count
+  claim kept.freedoms(whole) == 2 * kept.point_count - kept.distances.size
+
+  prove every end in 0..=kept.point_count { whole.size(end) == end }
+  prove every d in kept.distances { whole.spans(d) }
+}
+
+// Independent distances that leave only the three freedoms of a body make one rigid group.
+pub proof fn full_count_locks_every_point(kept: Framework, count: Size) {
+  require kept.is_independent(), kept.point_count == count, count >= 2
+  claim if kept.distances.size == 2 * kept.point_count - 3 { kept.locks_every_point() }
+
+  whole = Group { points: SpecSet.of(range_list(0, count).filter(point => 0 <= point < count)) }
+  prove every point in 0..count { whole.has(point) } by {
+    prove range_list(0, count)[point] == point
+  }
+
+  whole_has_every_distance(kept, whole)
+}

@@ -50,6 +50,14 @@ pub spec fn Mechanism.keeps_every_pin(self, left_out: [Size]) -> Bool {
   }
 }
 
+pub spec fn Mechanism.keeps_every_ram_pinned(self, left_out: [Size]) -> Bool {
+  every ram in @rams {
+    every pin in ram.pins {
+      any index, kept in @links { not left_out.has(index) and kept.is_on(pin) }
+    }
+  }
+}
+
 // For each pin, the links that it passes through.
 pub fn Mechanism.links_by_pin(self) -> List<List<Size>> {
   claim result.size == @pin_names.size
@@ -101,6 +109,8 @@ pub fn Mechanism.is_grounded(self, pin: Size) -> Bool { @links[@fixed].pins.has(
 
 // Each ram becomes a bar, and they're numbered after the links.
 pub fn Mechanism.with_rams_held(self) -> Mechanism {
+  claim result.links == @links + @rams and result.pin_names == @pin_names
+
   Mechanism { ..self, links: @links + @rams, rams: [] }
 }
 

@@ -1,4 +1,5 @@
 // What the pebble game says about a mechanism once its rams are held, like bars.
+import ./laman { Framework }
 import ./mechanism { Mechanism }
 import ./pebbles { Game }
 import ./rigidity { motions_left }
@@ -14,19 +15,62 @@ pub type Held {
   pub readonly motions: Int,
   pub readonly roles: List<Role>,       // one for each ram
   pub readonly still_free: List<Size>,  // the links that aren't locked to the frame
+  // What the game was played on, and the distances that it kept.
+  pub readonly skeleton: ProofOnly<Skeleton>,
+  pub readonly basis: ProofOnly<Framework>,
+}
+  claim @skeleton.has_motions(@motions, []) and @skeleton.has_basis(@basis, [])
+  // With no motions left, nothing can flop.
+  claim if @motions == 0 { @basis.locks_every_point() }
+
+pub spec fn Held.is_true_of(self, mechanism: Mechanism) -> Bool {
+  @skeleton.stands_for(mechanism.with_rams_held())
+    and are_free_links(@still_free, mechanism, @skeleton, @basis)
+    and if @motions == 0 { @still_free.size == 0 }
+}
+
+pub spec fn are_free_links(
+  free: [Size],
+  mechanism: Mechanism,
+  skeleton: Skeleton,
+  basis: Framework,
+) -> Bool {
+  mechanism.links.size <= skeleton.bodies.size
+    and every link in free { link < mechanism.links.size }
+    and every link in 0..mechanism.links.size {
+      free.has(link) == not basis.locks(skeleton.bodies[mechanism.fixed] + skeleton.bodies[link])
+    }
 }
 
 pub fn hold(mechanism: Mechanism) -> Held? {
+  claim (result is none) == mechanism.rams.is_empty()
+  claim if result is some(held) { held.is_true_of(mechanism) }
+
   if mechanism.rams.is_empty() { return none }
 
   // This isn't the links' own skeleton, which has no point for a pin that only a ram shares.
   skeleton = Skeleton.of(mechanism.with_rams_held())
   var game = skeleton.play()
   still_free = free_links(mechanism, skeleton, edit game)
-  Held { motions: motions_left(game), roles: roles_of(mechanism, skeleton, still_free), still_free }
+  proof laman.full_count_locks_every_point(game.kept, skeleton.point_count)
+  prove if game.kept.locks_every_point() {
+    every body in skeleton.bodies { game.kept.locks(skeleton.bodies[mechanism.fixed] + body) }
+  }
+
+  prove if still_free.size > 0 { still_free.has(still_free[0]) }
+
+  Held {
+    motions: motions_left(game),
+    roles: roles_of(mechanism, skeleton, still_free),
+    still_free,
+    skeleton: proof_only(skeleton),
+    basis: proof_only(game.kept),
+  }
 }
 
 fn roles_of(mechanism: Mechanism, skeleton: Skeleton, still_free: [Size]) -> List<Role> {
+  proved require mechanism.links.size <= skeleton.bodies.size
+
   first = mechanism.links.size
   ends = skeleton.bodies[first..].map(body => (body[0], body[1]))
   var floating = Set<Size>.of(List.filled_by(ends.size, ram => first + ram))
@@ -36,6 +80,8 @@ fn roles_of(mechanism: Mechanism, skeleton: Skeleton, still_free: [Size]) -> Lis
 
   var working = List<Size>(), fighting = List<Size>()
   for ram, (a, b) in ends {
+    invariant not floating.has(mechanism.fixed)
+
     if game.hold_apart(a, b) {
       working.push(ram)
       _ = floating.swap_remove(first + ram)
@@ -47,6 +93,8 @@ fn roles_of(mechanism: Mechanism, skeleton: Skeleton, still_free: [Size]) -> Lis
   // The other rams add nothing to the working ones, so those alone leave the same links free.
   was_free = Set.of(still_free)
   for ram in working {
+    invariant not floating.has(mechanism.fixed)
+
     floating.add(first + ram)
     game = skeleton.play(floating)
     _ = floating.swap_remove(first + ram)
@@ -64,11 +112,27 @@ fn roles_of(mechanism: Mechanism, skeleton: Skeleton, still_free: [Size]) -> Lis
 
 // The links that aren't locked to the frame.
 fn free_links(mechanism: Mechanism, skeleton: Skeleton, edit game: Game) -> List<Size> {
+  proved require game.kept.point_count == skeleton.point_count
+  proved require mechanism.links.size <= skeleton.bodies.size
+  proved require game.kept.locks(skeleton.bodies[mechanism.fixed])
+  claim game.kept == old game.kept
+  claim are_free_links(result, mechanism, skeleton, game.kept)
+
   frame = skeleton.bodies[mechanism.fixed]
   is_moving = game.moving_against(frame[0], frame[1])
+  spec still = laman.unflagged(is_moving)
   var free = List<Size>()
   for link in 0..mechanism.links.size {
+    invariant link <= skeleton.bodies.size and every found in free { found < link }
+    invariant every done in 0..link { free.has(done) == not still.has_all(skeleton.bodies[done]) }
+
     if skeleton.bodies[link].any(point => is_moving[point]) { free.push(link) }
+  }
+
+  prove every link in 0..mechanism.links.size {
+    free.has(link) == not game.kept.locks(frame + skeleton.bodies[link])
+  } by {
+    laman.locked_just_to_largest(game.kept, still, frame[0], frame[1], frame, skeleton.bodies[link])
   }
 
   free

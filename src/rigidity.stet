@@ -66,6 +66,10 @@ pub fn analyze(mechanism: Mechanism) -> Rigidity {
   claim not result.dispensable.has(mechanism.fixed) and not result.surplus.has(mechanism.fixed)
   claim mechanism.keeps_every_pin(result.surplus)
   claim every link in result.dispensable { mechanism.keeps_every_pin([link]) }
+  claim mechanism.keeps_every_ram_pinned(result.surplus)
+  claim every link in result.dispensable { mechanism.keeps_every_ram_pinned([link]) }
+  claim (result.held is none) == mechanism.rams.is_empty()
+  claim if result.held is some(held) { held.is_true_of(mechanism) }
 
   skeleton = Skeleton.of(mechanism)
   var game = skeleton.play()
