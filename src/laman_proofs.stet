@@ -75,7 +75,7 @@ proof fn triangle_is_rigid(
   if ab.overlap(bc).size(count) >= 2 {
     rigid_groups_merge(kept, ab, bc)
   } else if bc.overlap(ca).size(count) >= 2 {
-    rigid_groups_merge(kept, bc, ca)
+    rigid_groups_merge(kept, bc, ca)  // The three cases are alike.
   } else if ca.overlap(ab).size(count) >= 2 {
     rigid_groups_merge(kept, ca, ab)  // Any two that share two points have all three corners.
   } else {
@@ -299,9 +299,6 @@ proof fn whole_has_every_distance(kept: Framework, whole: Group) {
   require every point in 0..kept.point_count { whole.has(point) }
   claim whole.size(kept.point_count) == kept.point_count
   claim kept.freedoms(whole) == 2 * kept.point_count - kept.distances.size
-
-  prove every end in 0..=kept.point_count { whole.size(end) == end }
-  prove every d in kept.distances { whole.spans(d) }
 }
 
 // Independent distances that leave only the three freedoms of a body make one rigid group.
@@ -310,9 +307,5 @@ pub proof fn full_count_locks_every_point(kept: Framework, count: Size) {
   claim if kept.distances.size == 2 * kept.point_count - 3 { kept.locks_every_point() }
 
   whole = Group { points: SpecSet.of(range_list(0, count).filter(point => 0 <= point < count)) }
-  prove every point in 0..count { whole.has(point) } by {
-    prove range_list(0, count)[point] == point
-  }
-
   whole_has_every_distance(kept, whole)
 }

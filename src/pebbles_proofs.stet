@@ -168,8 +168,9 @@ proof fn trap_is_largest(
     rigid_is_trapped(edges_from, group, a, b)
   }
 
+  // The points that stay still are a trap themselves.
   prove is_trapped(edges_from, still, a, b)
 
   slack_of_trap(edges_from, still, a, b)
-  laman.two_points(still, kept.point_count, a, b)
+  laman.two_points(still, kept.point_count, a, b)  // A rigid group needs two points.
 }
