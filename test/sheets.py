@@ -8,9 +8,10 @@ import subprocess
 import xml.etree.ElementTree as ElementTree
 
 
-def sketch(links):
+def sketch(links, rams={}):
     """Returns a sheet's lines of text, its links' fills and its pins. The first link is fixed."""
     listing = "".join(f"link {name}: {' '.join(map(str, pins))}\n" for name, pins in links.items())
+    listing += "".join(f"ram {name}: {a} {b}\n" for name, (a, b) in rams.items())
     listing += f"title {next(iter(links))}\nfixed {next(iter(links))}\n"
     svg = subprocess.check_output([os.environ["PROGRAM"], "-", "-o", "-"], input=listing.encode())
     assert b"nan" not in svg.lower() and b"inf" not in svg.lower()
@@ -24,13 +25,15 @@ def sketch(links):
 
     pin_names = {str(pin) for held in links.values() for pin in held}
     assert len(pins) == len(pin_names)
-    assert pin_names | set(map(str, links)) <= set(texts)
+    assert pin_names | set(map(str, links)) | set(rams) <= set(texts)
+    assert sum(name.startswith("ram-") for name in groups) == len(rams)
     assert all(math.dist(a, b) >= 40 for a, b in itertools.combinations(pins, 2))
     return texts, fills, pins
 
 
 def names_that_look_like_markup():
     sketch({"</title><script>": ["<&>", "]]>"], "Träger \"1\" 'a'": ["<&>", "軸"]})
+    sketch({"frame": ["<&>", "]]>"]}, {"</g><!--": ["<&>", "]]>"]})
 
 
 def no_three_pins_in_line():
@@ -62,7 +65,24 @@ def boom_with_every_bay_cross_braced(bays=200):
     assert len(set(fills[1:])) == 1 and fills[0] != fills[1]
 
 
+def planter_with_twin_rams_on_every_row(rows=100):
+    links, rams = {"toolbar": range(2 * rows)}, {}
+    for row in range(rows):
+        links[f"upper {row}"] = [2 * row, f"a{row}"]
+        links[f"lower {row}"] = [2 * row + 1, f"b{row}"]
+        links[f"opener {row}"] = [f"a{row}", f"b{row}"]
+        rams[f"left {row}"] = rams[f"right {row}"] = [2 * row, f"b{row}"]
+
+    texts, _, _ = sketch(links, rams)
+    assert f"It can move: {rows} motions are left." in texts
+    assert "With the rams held, 0 motions are left." in texts
+    for row in range(rows):
+        assert f"left {row} (moves upper {row}, lower {row}, opener {row})" in texts
+        assert f"right {row} (fights left {row})" in texts
+
+
 names_that_look_like_markup()
 no_three_pins_in_line()
 planter_with_many_rows()
 boom_with_every_bay_cross_braced()
+planter_with_twin_rams_on_every_row()
