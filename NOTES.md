@@ -52,15 +52,15 @@ None.
   quote.
 - Where there's a choice, the bars that are listed last are the surplus ones, and the others are given
   under "Or instead". A plate counts as a bar.
-- A link that has an unshared pin is never surplus. It isn't named under "Surplus bars" or "Or instead",
-  and it isn't dashed. So a linkage can be overbraced with no link that can go, and the report says so.
-  A pin's only link is never surplus even if there's a ram on that pin.
+- A pin's only link is never surplus, even with a ram on that pin. It isn't named under "Surplus bars"
+  or "Or instead", and it isn't dashed. So a linkage can be overbraced with no link that can go, and the
+  report says so.
 - The fixed link is drawn as a hatched beam, with a pedestal under each of its pins. Its shade is gray.
 - A link with one pin is drawn with a free end. A bar that another link would hide is drawn bent, and
   such a plate gets an extra corner.
-- A ram is drawn over the links, as a white barrel with its name, at its first pin, and a dark rod. If
-  a bar or an earlier ram has the same pins, it's drawn alongside, on a bracket from each pin. The key
-  shows a ram only if there is one.
+- A ram is drawn over the links, with a white barrel at its first pin and a dark rod. Its name is on the
+  barrel. If a bar or an earlier ram has the same pins, it's drawn alongside, on a bracket from each
+  pin. The key shows a ram only if there is one.
 - A pin counts as drawn over a link or a ram, for the "Not joints" line, as soon as their outlines
   touch.
 - A crowded, overbraced sketch may have a nearly flat triangle, and README.md has to say so.

@@ -1,8 +1,9 @@
 # Linkage Skeleton Sketcher
 
 Tells you whether a flat linkage can move at all, from nothing but which links are pinned together.
-It uses the pebble game to count the motions and to find locked clusters and surplus bars. Then it
-chooses positions for the pins, and draws an SVG sheet with each rigid piece in its own shade.
+It uses the pebble game to count the motions and to find locked clusters and surplus bars, and to
+say what each ram drives. Then it chooses positions for the pins, and draws an SVG sheet with each
+rigid piece in its own shade.
 
     stet build
     tmp/main examples/folding-wing.txt                     # prints the report
@@ -41,8 +42,52 @@ A file name of `-` reads standard input. The list above gives:
     Special dimensions, such as parallel bars, may behave differently.
 
 The Motions line is Gruebler's formula, plus the constraints that the pebble game found redundant.
-There are no sliders: leave a ram out to see what it has to drive, or list it as a bar to see whether
-it holds.
+There are no sliders.
+
+## Rams
+
+A ram goes between two pins that are each on a link, and may come anywhere in the list. This is
+examples/loader-with-rams.txt:
+
+    title Front loader
+    link mast: A B K
+    link boom: A C D E L
+    link level rod: B F
+    link bell crank: C F G
+    link idler: D H
+    link bucket link: H J
+    link bucket: E J lip
+    ram lift: K L
+    ram tilt: G H
+    fixed mast
+
+Its report begins:
+
+    Front loader
+    It can move: 2 motions are left.
+    With the rams held, 0 motions are left.
+
+    Links: 7, with mast fixed
+    Joints: 8
+    Motions: 3 x (7 - 1) - 2 x 8 + 0 redundant = 2
+    Locked clusters: none
+    Surplus bars: none
+    Ram 1: lift (moves boom, level rod, bell crank, idler, bucket link, bucket)
+    Ram 2: tilt (moves idler, bucket link, bucket)
+    Unshared pins: lip (on bucket)
+
+A ram either floats, free to change its length, or is held, like a bar. The first verdict, the counts,
+the clusters, the surplus bars and the shades are for floating rams. Then the rams are held one by one,
+in the order listed, and each that takes away a motion is a working ram. A ram's row says one of these:
+- **moves** names the links that come free of the frame if this ram floats while the other working rams
+  are held. If there are none, it "moves only links that are still free".
+- **can't stroke** means that the links alone keep its pins a fixed distance apart.
+- **fights** names the working rams that already set its length between them. Rams that fight must
+  stroke in step, or they strain the linkage.
+
+If motions are left with every ram held, "Still free" names the links that can flop.
+
+## Saving, exit codes and speed
 
 `-o` refuses to replace your list, by any of that file's names. If the list comes through a pipe, any
 file might be its source, so `-o` then replaces only an empty file or an earlier sheet. Nothing can
@@ -50,22 +95,26 @@ stop the shell's own `> list`.
 
 The exit code is 0 whether or not the linkage moves, 1 for a mistake in the list, 2 for wrong
 arguments or a list that can't be read, and 3 if the output can't be written. A sheet of thirty links
-takes about a second. One of 1,500 can take a minute, and is less tidy.
+takes about a second. One of 1,500 can take a minute, and is less tidy. A thousand rams that
+crisscross it add about twenty seconds.
 
 ## How far you can trust it
 
 **Proved**, for every list that gets an answer
 
-The first three take Laman's theorem on trust. It says that for pins in general positions, rigidity
+The first four take Laman's theorem on trust. It says that for pins in general positions, rigidity
 comes down to counting pins and distances. The proofs show that the program does that count exactly
 (src/laman.stet states it), and stop short of the geometry.
 - The number of motions is the one that the count gives for your links and pins.
 - Two links are put in one cluster, and given the same shade, just when the count says that they're
-  locked together.
+  locked together. Rams play no part in this count, or in the one above.
+- The motions left with the rams held are those that the count gives with a bar for every ram, whether
+  or not they fight. The links that are still free are just those that it doesn't lock to the frame,
+  and if no motions are left, there are none.
 - Leaving out any or all of the surplus bars leaves the number of motions as it is, and every pin on
-  some link. So does leaving out any one of the other choices. Neither the fixed link nor one with an
-  unshared pin, such as a tool's tip, is ever among them. That no spare bar is missed, and that the last
-  listed are chosen, are only tested.
+  some link, including a ram's pins. So does leaving out any one of the other choices. Neither the fixed
+  link nor a pin's only link, such as a tool with its tip, is ever among them. That no spare bar is
+  missed, that the last listed are chosen, and that rams don't change the choice, are only tested.
 - A pin makes one joint for each link after its first, so three links make two. The Joints and Motions
   lines are given the total over all the pins.
 - The Motions line adds up, though the joints, the motions and the redundant constraints are each
@@ -77,23 +126,27 @@ comes down to counting pins and distances. The proofs show that the program does
   that's piped or given with `<`, are only tested.
 
 **Checked for every sheet**
-- The velocity equations of the pose that's chosen give just the motions that the pebble game counted.
-  They share no code with the game. If no such pose is found, the program stops and saves nothing.
+- The velocity equations of the pose that's chosen give just the motions that the pebble game counted,
+  both with the rams floating and with them held. They share no code with the game. If no such pose is
+  found, the program stops and saves nothing.
 
 **Only tested**
 - Reading your list, including that a comment is never taken for pins, and that the program finishes.
 - The counts agree with the geometry: with textbook linkages, and with a separate model that solves the
   velocity equations of 1,500 small random mechanisms and 100 of up to 80 links.
-- That the report puts the results in the right words: whether it can move, and the names of the
-  clusters' links and of the surplus bars.
-- All that turns the results into SVG. Some 300 random sheets are read back, most with their pins
-  scattered at random, to see that:
+- What each ram moves or fights, and whether it can stroke, against that model on 1,000 random
+  mechanisms.
+- That the report puts the results in the right words: both verdicts, the rams' rows, and the names of
+  the clusters' links, the surplus bars and the links that are still free.
+- All that turns the results into SVG. Some 500 random sheets are read back, 200 with rams and most
+  with their pins scattered at random, to see that:
   - the fills, and each cluster's swatch and names, match the model's pieces
   - the dashed bars are the surplus ones, and the model can do without them and keep every pin
   - each link covers its own pins, and each fixed pin stands on a ground symbol
-  - the "Not joints" line names each pin that's drawn over a link that it doesn't join, and none that's
-    more than 3 pixels clear
+  - each ram reaches both its pins and has its name, clear of a bar or a ram with the same pins
+  - the "Not joints" line names each pin that's drawn over a link or a ram that it doesn't join, and
+    none that's more than 3 pixels clear
   - the pose isn't degenerate, and the sheet warns of special dimensions.
 - The SVG is well formed, up to a thousand links.
-- The usual linkages come out clear, with no crossed links or crossed names. Others may have
-  crossings.
+- The usual linkages and the loader above come out clear, with no crossed links or crossed names.
+  Others may have crossings.
