@@ -17,8 +17,8 @@ table Failure   | exit_code: u8 {
 // it.
 //
 // FILE has a line such as "link crank: A B" for each link and its pins, one such as "fixed
-// toolbar", and may have one such as "title Folding wing". Each ram has one such as "ram lift: K
-// L".
+// toolbar", and may have one such as "title Folding wing". Each ram, if there are any, has a line
+// such as "ram lift: K L".
 data Options {
   file: cli.FileOrDash,  // the list of links, or - for standard input
   out: cli.FileOrDash?,  // save the sketch, or with -, print it in place of the report
