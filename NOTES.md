@@ -1,7 +1,10 @@
 # Notes
 
 ## Open questions
-None.
+- Should a color outrank rule 3? The ticket on colors doesn't name that rule, and every sheet states
+  it, so it stands. A list is refused if it gives one color to links that can move relative to one
+  another, such as a left and a right wing, or two colors to links that are locked together. So a
+  draft that adds or drops a brace may need a color line taken out.
 
 ## Rules that must always hold
 1. The number of motions that I'm told is the true one for pins in general positions, even where one
@@ -22,6 +25,8 @@ None.
 10. Adding or removing a ram never changes the first verdict, the counts, the clusters, the surplus
     bars or which links share a shade.
 11. Leaving out surplus bars never leaves a ram's pin without a link.
+12. A link that I color has that color on the sheet, whatever the seed or the order of my list.
+13. Colors never change the counts, or where anything is drawn.
 
 ## Other rules
 - Names are case-sensitive. A link's name may have spaces but no colon. Pins are separated by spaces
@@ -35,6 +40,13 @@ None.
 - A ram may come anywhere in the list. It's refused, with the line, unless it has two different pins
   that are each on a link, and a name that no link or other ram has. So is `fixed` naming a ram.
 - If a link takes the name of an earlier ram, the mistake is on the link's line, and gives the ram's too.
+- A color line may come anywhere, and its name and comment are written as a link's are. It's refused,
+  with the line, unless it has a link's name, one colon and one of the eight colors in lower case. So
+  is a second one for a link, even with the same color.
+- Coloring a link colors all that are locked to it. If two color lines can't both be followed under
+  rule 3, the mistake is on the later one, and gives the earlier one too, with or without `-o`.
+- A piece that I don't color keeps the shade that it has with no color lines, unless I gave that shade
+  to another piece. Then it gets one that the sheet wasn't using. The report doesn't mention colors.
 - Lines end with LF or CR LF. Any other line break with text on both sides is refused, even in a
   comment.
 - A pin on only one link is allowed, as for a tool's tip. It's drawn as a small hole, and reported in
@@ -55,7 +67,8 @@ None.
 - A pin's only link is never surplus, even with a ram on that pin. It isn't named under "Surplus bars"
   or "Or instead", and it isn't dashed. So a linkage can be overbraced with no link that can go, and the
   report says so.
-- The fixed link is drawn as a hatched beam, with a pedestal under each of its pins. Its shade is gray.
+- The fixed link is drawn as a hatched beam, with a pedestal under each of its pins. They're gray
+  unless I color that link or one that's locked to it, and no other piece is ever gray.
 - A link with one pin is drawn with a free end. A bar that another link would hide is drawn bent, and
   such a plate gets an extra corner.
 - A ram is drawn over the links, with a white barrel at its first pin and a dark rod. Its name is on the
