@@ -4,9 +4,11 @@
 //     link post: A D  # a comment
 //     link crank: A B
 //     ram opener: D B
+//     color crank: pink
 //     fixed post
 import unicode
 import ./mechanism { Link, Mechanism }
+import ./paints { Coloring, Paint }
 
 const pin_separators = ascii_set(" ,")
 
@@ -20,13 +22,17 @@ pub type Problem =
   | repeated_keyword(Text)
   | malformed_link
   | malformed_ram
+  | malformed_color
   | repeated_link(Text)
   | repeated_ram(Text, line: Int)
   | repeated_pin(Text)
+  | repeated_color(Text, line: Int)
   | pin_like_comment(Text)
   | pin_on_no_link(Text)
   | unknown_link(Text)
+  | unknown_color(Text)
   | fixed_ram(Text)
+  | colored_ram(Text)
   | no_links
   | nothing_fixed
 
@@ -39,19 +45,25 @@ pub fn Mistake.message(self) -> Text {
     :unprintable => "there's a character here that can't be printed"
     :invisible => "there's a character here that can't be seen"
     :unusual_line_break => "there's an unusual line break here: end each line with LF or CR LF"
-    :unknown_keyword(word) => "expected 'link', 'ram', 'fixed' or 'title', but found '{word}'"
+    :unknown_keyword(word) =>
+      "expected 'link', 'ram', 'color', 'fixed' or 'title', but found '{word}'"
     :missing_name(keyword) => "'{keyword}' needs a name after it"
     :repeated_keyword(keyword) => "there can be only one '{keyword}' line"
     :malformed_link => "expected a name, one colon and some pins, as in 'link crank: A B'"
     :malformed_ram => "expected a name, one colon and two different pins, as in 'ram lift: K L'"
+    :malformed_color => "expected a name, one colon and one color, as in 'color bucket: pink'"
     :repeated_link(name) => "there's already a link called '{name}'"
     :repeated_ram(name, line) => "there's already a ram called '{name}', on line {line}"
     :repeated_pin(name) => "pin '{name}' is on this link twice"
+    :repeated_color(name, line) => "there's already a color for '{name}', on line {line}"
     :pin_like_comment(name) =>
       "'{name}' can't be a pin, and a comment needs a space before and after its #"
     :pin_on_no_link(name) => "this ram's pin '{name}' isn't on any link"
     :unknown_link(name) => "there's no link called '{name}'"
+    :unknown_color(word) =>
+      "'{word}' isn't one of the colors: {Paint.all.map(paint => paint.name).join(", ")}"
     :fixed_ram(name) => "'{name}' is a ram, and only a link can be fixed"
+    :colored_ram(name) => "'{name}' is a ram, and only a link can be colored"
     :no_links => "there are no links: list each as in 'link crank: A B'"
     :nothing_fixed => "no link is fixed to the frame: name one as in 'fixed toolbar'"
   }
@@ -64,11 +76,15 @@ data FixedLine { name: Text, line: Int }
 // A ram's pins are looked up at the end, since their links may come later.
 data RamLine { name: Text, pin_names: List<Text>, line: Int }
 
+// So is the link that a color line names.
+data ColorLine { name: Text, paint: Paint, line: Int }
+
 type Draft {
   title: Text? = none,
   fixed: FixedLine? = none,
   links: List<Link> = [],
   rams: List<RamLine> = [],
+  color_lines: List<ColorLine> = [],
   pin_numbers: Map<Text, Size> = Map(),
 }
 
@@ -80,6 +96,7 @@ pub fn parse(source: [u8]) -> Mechanism {
   }
 
   rams = draft.rams.map(ram => draft.pinned(ram))
+  colorings = draft.color_lines.map(asked => draft.coloring(asked))
   if draft.links.is_empty() { fail Mistake { line: none, problem: :no_links } }
   named = draft.fixed else fail Mistake { line: none, problem: :nothing_fixed }
   if rams.any(ram => ram.name == named.name) {
@@ -94,6 +111,7 @@ pub fn parse(source: [u8]) -> Mechanism {
     links: draft.links,
     fixed,
     rams,
+    colorings,
   }
 }
 
@@ -132,6 +150,7 @@ fn Draft.add_line(edit self, words: [Text], line: Int) {
     "link" | "ram" if pin_with_hash(typed) is some(pin) => fail Problem.pin_like_comment(pin)
     "link" => @add_link(rest)
     "ram" => @add_ram(rest, line)
+    "color" => @add_color(rest, line)
     "title" | "fixed" if rest.is_empty() => fail Problem.missing_name(keyword)
     "title" if @title is none => @title = rest
     "fixed" if @fixed is none => @fixed = FixedLine { name: rest, line }
@@ -191,4 +210,25 @@ fn Draft.pinned(self, ram: RamLine) -> Link {
   })
 
   Link { name: ram.name, pins }
+}
+
+fn Draft.add_color(edit self, text: Str, line: Int) {
+  [name, word] = text.split(':').map(part => part.trim()) else fail Problem.malformed_color
+  if name.is_empty() or word.is_empty() or word.has(' ') { fail Problem.malformed_color }
+  paint = Paint.from_name(word) else fail Problem.unknown_color(word)
+  if @color_lines.first_where(earlier => earlier.name == name) is some(earlier) {
+    fail Problem.repeated_color(name, earlier.line)
+  }
+
+  @color_lines.push(ColorLine { name, paint, line })
+}
+
+fn Draft.coloring(self, asked: ColorLine) -> Coloring {
+  if @rams.any(ram => ram.name == asked.name) {
+    fail Mistake { line: asked.line, problem: :colored_ram(asked.name) }
+  }
+
+  link = @links.find_where(link => link.name == asked.name)
+    else fail Mistake { line: asked.line, problem: :unknown_link(asked.name) }
+  Coloring { link, paint: asked.paint, line: asked.line }
 }

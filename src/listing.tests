@@ -31,7 +31,7 @@ test "each mistake is refused with its line" {
   expect refusal("link a: A") == "no link is fixed to the frame: name one as in 'fixed toolbar'"
   expect refusal("fixed b\nlink a: A") == "line 1: there's no link called 'b'"
   expect refusal("\nbar a: A")
-    == "line 2: expected 'link', 'ram', 'fixed' or 'title', but found 'bar'"
+    == "line 2: expected 'link', 'ram', 'color', 'fixed' or 'title', but found 'bar'"
   expect refusal("fixed") == "line 1: 'fixed' needs a name after it"
   expect refusal("fixed a\nfixed b") == "line 2: there can be only one 'fixed' line"
   expect refusal("title a\ntitle b") == "line 2: there can be only one 'title' line"
@@ -138,8 +138,8 @@ test "a ram may come anywhere, and changes no link and no pin's number" {
     == Mechanism { ..parse(lines.join("\n")), rams: [Link { name: "lift #1, left", pins: [2, 1] }] }
 }
 
-fn refusal_with(rams: Str) -> Text {
-  refusal("link frame: A M\nlink arm: A N\n{rams}\nfixed frame")
+fn refusal_with(lines: Str) -> Text {
+  refusal("link frame: A M\nlink arm: A N\n{lines}\nfixed frame")
 }
 
 test "a ram needs a name, one colon and two different pins" {
@@ -160,4 +160,46 @@ test "a ram can't share its name, whichever comes first, and can't be fixed" {
     == "line 4: there's already a ram called 'lift', on line 3"
   expect refusal("link frame: M N\nfixed lift\nram lift: M N")
     == "line 2: 'lift' is a ram, and only a link can be fixed"
+}
+
+test "a color line may come anywhere, and names its link as the link's own line does" {
+  lines = ["link frame: A M", "link b\u{e9}am #2, left: A N", "ram lift: M N", "fixed frame"]
+  at = each(0..=lines.size)
+  color = "color  be\u{301}am \t #2, left{each(":", " : ")}teal{each("", " # note: red", "\r")}"
+  expect parse("{lines[..at].map(line => "{line}\n").join("")}{color}\n{lines[at..].join("\n")}")
+    == Mechanism {
+      ..parse(lines.join("\n")),
+      colorings: [Coloring { link: 1, paint: :teal, line: at + 1 }],
+    }
+}
+
+test "a color line needs a name, one colon and one word" {
+  rest = each(
+    "",
+    "arm pink",
+    ": pink",
+    "arm:",
+    "arm: # pink",
+    "arm: pink brown",
+    "arm: pink #note",
+    "arm: pink# the top",
+    "arm:: pink",
+    "arm: pink:",
+  )
+  expect refusal_with("color {rest}")
+    == "line 3: expected a name, one colon and one color, as in 'color bucket: pink'"
+}
+
+test "a word that isn't a color is named, and so are the eight that are" {
+  word = each("orange", "gray", "Pink", "pink,", "pink,brown", "pink#", "#f7b9d6")
+  expect refusal_with("color arm: {word}")
+    == "line 3: '{word}' isn't one of the colors: yellow, blue, green, red, purple, teal, pink, brown"
+}
+
+test "only a link can be colored, and only once" {
+  expect refusal_with("color Arm: pink") == "line 3: there's no link called 'Arm'"
+  expect refusal_with("color lift: pink\nram lift: M N")
+    == "line 3: 'lift' is a ram, and only a link can be colored"
+  expect refusal_with("color arm: pink\ncolor  arm : {each("pink", "red")}")
+    == "line 4: there's already a color for 'arm', on line 3"
 }

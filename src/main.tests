@@ -445,3 +445,58 @@ test "a ram with a pin on no link, or with three pins, exits with 1" with scenar
     ) == CommandResult { exit_code: 1, stderr: "linkage: line 3: {message}\n" }
   })
 }
+
+const lift = "link frame: A B\nlink crank: A C\nlink coupler: C D\nlink rocker: B D\nfixed frame\n"
+
+test "a color line may name a link with a # and spaces, and isn't in the report" with scenarios {
+  list = """
+    link tool bar: A
+    link gauge arm #2: A wheel
+    color  gauge   arm #2 :brown
+    fixed tool bar
+    """
+  with_tool(() => {
+    expect findings_on(list) == """
+      Linkage
+      It can move: 1 motion is left.
+
+      Links: 2, with tool bar fixed
+      Joints: 1
+      Motions: 3 x (2 - 1) - 2 x 1 + 0 redundant = 1
+      Locked clusters: none
+      Surplus bars: none
+      Unshared pins: wheel (on gauge arm #2)
+      """
+  })
+}
+
+fn expect_mistake(list: Str, message: Str) {
+  write_file("list", list)
+  for arguments in ["list", "list -o out", "list -o -"] {
+    expect run_command(arguments) == CommandResult { exit_code: 1, stderr: "linkage: {message}\n" }
+  }
+
+  expect read_file("out") is none
+}
+
+test "a color line that can't be followed exits with 1, and nothing is saved" with scenarios {
+  with_tool(() => {
+    expect_mistake(
+      "{lift}color crank: orange\n",
+      "line 6: 'orange' isn't one of the colors: yellow, blue, green, red, purple, teal, pink, brown",
+    )
+    expect_mistake(
+      "{lift}color crank: pink brown\n",
+      "line 6: expected a name, one colon and one color, as in 'color bucket: pink'",
+    )
+    expect_mistake("color cranck: pink\n{lift}", "line 1: there's no link called 'cranck'")
+    expect_mistake(
+      "link frame: A M\nlink wing: A N\nram fold: M N\nfixed frame\ncolor fold: pink\n",
+      "line 5: 'fold' is a ram, and only a link can be colored",
+    )
+    expect_mistake(
+      "{lift}color crank: pink\ncolor crank: pink\n",
+      "line 7: there's already a color for 'crank', on line 6",
+    )
+  })
+}

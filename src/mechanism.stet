@@ -1,6 +1,7 @@
 // Which links are pinned together. Links, rams and pins are numbered in the order that they were
 // listed, but only a link can give a pin its number.
 import graph
+import ./paints { Coloring }
 
 pub data Link { name: Text, pins: List<Size> }
   where pins.size > 0 and every at, pin in pins { not pins[..at].has(pin) }
@@ -13,8 +14,10 @@ pub data Mechanism {
   links: List<Link>,
   fixed: Size,
   rams: List<Link> = [],
+  colorings: List<Coloring> = [],
 }
   where fixed < links.size,
+    every coloring in colorings { coloring.link < links.size },
     every link in links {
       every pin in link.pins { pin < pin_names.size }
     },
