@@ -9,6 +9,7 @@
 import unicode
 import ./mechanism { Link, Mechanism }
 import ./paints { Coloring, Paint }
+import ./shades
 
 const pin_separators = ascii_set(" ,")
 
@@ -33,6 +34,8 @@ pub type Problem =
   | unknown_color(Text)
   | fixed_ram(Text)
   | colored_ram(Text)
+  | moves_against(Text, earlier: ColorLine)
+  | locked_to(Text, earlier: ColorLine)
   | no_links
   | nothing_fixed
 
@@ -64,6 +67,8 @@ pub fn Mistake.message(self) -> Text {
       "'{word}' isn't one of the colors: {Paint.all.map(paint => paint.name).join(", ")}"
     :fixed_ram(name) => "'{name}' is a ram, and only a link can be fixed"
     :colored_ram(name) => "'{name}' is a ram, and only a link can be colored"
+    :moves_against(name, other) => "'{name}' can move relative to '{other.name}', which is {other.paint.name} on line {other.line}, so it needs another color"
+    :locked_to(name, other) => "'{name}' is locked to '{other.name}', which is {other.paint.name} on line {other.line}, so it can't have another color"
     :no_links => "there are no links: list each as in 'link crank: A B'"
     :nothing_fixed => "no link is fixed to the frame: name one as in 'fixed toolbar'"
   }
@@ -77,7 +82,7 @@ data FixedLine { name: Text, line: Int }
 data RamLine { name: Text, pin_names: List<Text>, line: Int }
 
 // So is the link that a color line names.
-data ColorLine { name: Text, paint: Paint, line: Int }
+pub data ColorLine { name: Text, paint: Paint, line: Int }
 
 type Draft {
   title: Text? = none,
@@ -112,6 +117,27 @@ pub fn parse(source: [u8]) -> Mechanism {
     fixed,
     rams,
     colorings,
+  }
+}
+
+// These are the only mistakes that can't be found until the rigid pieces are known.
+pub fn check_colors(mechanism: Mechanism, pieces: [List<Size>]) {
+  clash = shades.first_clash(pieces, mechanism.colorings) else return
+  (earlier, later) = (clash.earlier, clash.later)
+  name = mechanism.links[later.link].name
+  other = ColorLine {
+    name: mechanism.links[earlier.link].name,
+    paint: earlier.paint,
+    line: earlier.line,
+  }
+
+  fail Mistake {
+    line: later.line,
+    problem: if later.paint == earlier.paint {
+      :moves_against(name, other)
+    } else {
+      :locked_to(name, other)
+    },
   }
 }
 

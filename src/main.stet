@@ -4,7 +4,7 @@ import system
 import ./listing
 import ./mechanism { Mechanism }
 import ./report { Report }
-import ./rigidity
+import ./rigidity { Rigidity }
 import ./sheet
 
 table Failure   | exit_code: u8 {
@@ -104,8 +104,9 @@ fn is_stdout(out: Path?) -> Bool {
   io.is_same_file(path, "/dev/stdout")
 }
 
-fn write_results(mechanism: Mechanism, options: Options) {
-  found = rigidity.analyze(mechanism)
+fn write_results(mechanism: Mechanism, found: Rigidity, options: Options) {
+  proved require found.skeleton.stands_for(mechanism)
+
   if options.out is some(out) {
     document = sheet.render(mechanism, found, options.seed)
     is_printed = is_stdout(out.path())
@@ -120,12 +121,17 @@ fn main() -> u8 {
   options = cli.read<Options>("linkage") catch e { return cli.report(e) }
   input = read_input(options.file.path()) catch e { return stop(:bad_arguments, "{e}") }
   risk = risk_to_list(input, options.out?.path()) catch e { return stop(:output_lost, "{e}") }
-  if risk is some(found) { return stop(:bad_arguments, found.message) }
+  if risk is some(harm) { return stop(:bad_arguments, harm.message) }
 
   mechanism = listing.parse(input.bytes) catch mistake {
     return stop(:bad_listing, mistake.message())
   }
 
-  write_results(mechanism, options) catch e { return stop(:output_lost, "{e}") }
+  found = rigidity.analyze(mechanism)
+  listing.check_colors(mechanism, found.pieces) catch mistake {
+    return stop(:bad_listing, mistake.message())
+  }
+
+  write_results(mechanism, found, options) catch e { return stop(:output_lost, "{e}") }
   0
 }

@@ -500,3 +500,25 @@ test "a color line that can't be followed exits with 1, and nothing is saved" wi
     )
   })
 }
+
+test "links that move relative to one another can't have one color, even with a ram between them"
+    with scenarios {
+  ram = each("", "ram stay: A D\n")
+  with_tool(() => {
+    expect_mistake(
+      "color rocker: pink\n{lift}color crank: pink\n{ram}",
+      "line 7: 'crank' can move relative to 'rocker', which is pink on line 1, so it needs another color",
+    )
+  })
+}
+
+test "links that are locked together can have one color, but not two" with scenarios {
+  braced = "{lift}link brace: A D\n"
+  with_tool(() => {
+    expect findings_on("{braced}color frame: red\ncolor crank: red\n") == findings_on(braced)
+    expect_mistake(
+      "{braced}color frame: red\ncolor crank: teal\n",
+      "line 8: 'crank' is locked to 'frame', which is red on line 7, so it can't have another color",
+    )
+  })
+}

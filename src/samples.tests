@@ -2,6 +2,7 @@
 import random
 import ./listing
 import ./mechanism { Link, Mechanism }
+import ./paints { Coloring, Paint }
 
 pub const four_bar = "AD AB BC CD"
 pub const watt_six_bar = "ADG AB BC CDE EF FG"
@@ -77,4 +78,16 @@ pub fn with_random_rams(mechanism: Mechanism, seed: Int) -> Mechanism {
   if pins.size < 2 { return pinned("A AB A-B") }
   rams = List.filled_by(rng.between(1, 10), at => Link { name: "r{at}", pins: rng.sample(pins, 2) })
   Mechanism { ..mechanism, rams }
+}
+
+// Colors up to eight links, in any order and with no regard to which are locked together.
+pub fn random_colorings(mechanism: Mechanism, seed: Int) -> List<Coloring> {
+  var rng = random.new(1_000_000 + seed)
+  links: List<Size> = List.filled_by(mechanism.links.size, link => link)
+  chosen = rng.sample(links, rng.between(1, min(links.size, 8)))
+  List.filled_by(chosen.size, at => Coloring {
+    link: chosen[at],
+    paint: Paint.all[rng.below(8)],
+    line: at + 1,
+  })
 }

@@ -2,6 +2,7 @@
 // them.
 import colors { Color }
 import random { Rng }
+import ./paints { Coloring }
 import ./rigidity { are_disjoint }
 
 // The first, a steel gray, is for the fixed link's piece.
@@ -19,18 +20,34 @@ pub spec fn show_pieces(shades: [Color], pieces: [List<Size>]) -> Bool {
   }
 }
 
+// Two color lines that can't both be followed if shades are to show the pieces. They give one color
+// to two pieces, or two colors to one.
+pub data Clash { earlier: Coloring, later: Coloring }
+
+pub fn first_clash(pieces: [List<Size>], colorings: [Coloring]) -> Clash? {
+  places = colorings.map(coloring => place_of(coloring.link, pieces))
+  for j, later in colorings {
+    for i, earlier in colorings[..j] {
+      if (earlier.paint.fill == later.paint.fill) != (places[i] == places[j]) {
+        return Clash { earlier, later }
+      }
+    }
+  }
+
+  none
+}
+
+fn place_of(link: Size, pieces: [List<Size>]) -> Size {
+  pieces.find_where(piece => piece.has(link)) else panic("each link is in a piece")
+}
+
 // The shade of each link.
 pub fn of_links(pieces: [List<Size>], link_count: Size) -> List<Color> {
   proved require are_disjoint(pieces)
   claim result.size == link_count and show_pieces(result, pieces)
 
   shades = distinct_shades(pieces.size)
-  List.filled_by(
-    link_count,
-    link => shades[
-      pieces.find_where(piece => piece.has(link)) else panic("each link is in a piece")
-    ],
-  )
+  List.filled_by(link_count, link => shades[place_of(link, pieces)])
 }
 
 fn distinct_shades(count: Size) -> List<Color> {
