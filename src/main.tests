@@ -1,7 +1,8 @@
 // These run the real main on a simulated machine.
+import random
 import server/scenarios { CommandResult, read_file, read_file_bytes, run_command, write_file }
 import ./samples { listing_of }
-import ./sheet_reader { read_sheet }
+import ./sheet_reader { read_sheet, without_fills }
 
 fn with_tool(scene: fn()) {
   scenarios.run(
@@ -520,5 +521,73 @@ test "links that are locked together can have one color, but not two" with scena
       "{braced}color frame: red\ncolor crank: teal\n",
       "line 8: 'crank' is locked to 'frame', which is red on line 7, so it can't have another color",
     )
+  })
+}
+
+// Saves the list's sheet, and sees that the report and all but the fills are as for `plain`.
+fn colored_sheet(list: Str, plain: Str, seed: Int = 1) -> Text {
+  write_file("list", list)
+  ran = run_command("list -o out --seed {seed}")
+  expect ran.exit_code == 0 and ran == run_command("-", input: plain)
+  document = read_file("out") else panic("the sheet was saved")
+  expect without_fills(document)
+    == without_fills(run_command("- -o - --seed {seed}", input: plain).stdout)
+  document
+}
+
+const loader_colors = "color bucket: pink\ncolor boom: brown"
+
+test "a loader's bucket is pink and its boom is brown" with scenarios {
+  with_tool(() => {
+    drawn = read_sheet(colored_sheet("{samples.loader}\n{loader_colors}\n", samples.loader)).links
+    expect drawn[6].fill == "#f7b9d6" and drawn[1].fill == "#c9a577"
+  })
+}
+
+test "they stay so without the level rod, whatever the seed or the order" with scenarios {
+  seed = each(2..5)
+  var lines = "{samples.loader}\n{loader_colors}".replace("link level rod: B F", "")
+    .lines()
+    .map(line => "{line}\n")
+  var rng = random.new(seed)
+  rng.shuffle(edit lines)
+  plain = lines.filter(line => not line.starts_with("color ")).join("")
+  links = lines.filter(line => line.starts_with("link "))
+  with_tool(() => {
+    drawn = read_sheet(colored_sheet(lines.join(""), plain, seed)).links
+    for at, line in links {
+      expect (drawn[at].fill == "#f7b9d6") == line.starts_with("link bucket:")
+      expect (drawn[at].fill == "#c9a577") == line.starts_with("link boom:")
+    }
+  })
+}
+
+test "a colored frame has its beam and both pedestals in that color" with scenarios {
+  list = "title Four-bar lift\ncolor frame: pink   # before its link\n{lift}"
+  with_tool(() => {
+    expect findings_on(list) == """
+      Four-bar lift
+      It can move: 1 motion is left.
+
+      Links: 4, with frame fixed
+      Joints: 4
+      Motions: 3 x (4 - 1) - 2 x 4 + 0 redundant = 1
+      Locked clusters: none
+      Surplus bars: none
+      """
+
+    // Its paths are two pedestals, the beam and its hatching.
+    frame = read_sheet(colored_sheet(list, "title Four-bar lift\n{lift}")).links[0]
+    expect frame.fill == "#f7b9d6" and frame.paths.size == 4
+  })
+}
+
+test "a colored surplus bar is still dashed, and its cluster has its color" with scenarios {
+  plain = "{lift}link strap: C D\n"
+  with_tool(() => {
+    sheet = read_sheet(colored_sheet("{plain}color strap: red\n", plain))
+    expect sheet.links[4].is_dashed and sheet.links[4].fill == "#f39a83"
+    expect sheet.links[2].fill == "#f39a83"
+    expect sheet.rows.filter_map(row => row.swatch) == ["#f39a83"]
   })
 }

@@ -5,7 +5,7 @@ import random { Rng }
 import ./paints { Coloring }
 import ./rigidity { are_disjoint }
 
-// The first, a steel gray, is for the fixed link's piece.
+// The first, a steel gray, is for the fixed link's piece. The maker's colors are among the rest.
 const palette: List<Color> = [
   "#b8c0c8", "#f6c550", "#7fbde9", "#93d08f", "#f39a83", "#c6a8e6", "#7fdcd2", "#f7b9d6", "#d9e876",
   "#c9a577", "#fbe9c0", "#d3e2ff",
@@ -41,13 +41,29 @@ fn place_of(link: Size, pieces: [List<Size>]) -> Size {
   pieces.find_where(piece => piece.has(link)) else panic("each link is in a piece")
 }
 
-// The shade of each link.
-pub fn of_links(pieces: [List<Size>], link_count: Size) -> List<Color> {
+// The shade of each link. A link's color goes to its whole piece.
+pub fn of_links(pieces: [List<Size>], link_count: Size, colorings: [Coloring]) -> List<Color> {
   proved require are_disjoint(pieces)
   claim result.size == link_count and show_pieces(result, pieces)
 
-  shades = distinct_shades(pieces.size)
+  shades = of_pieces(
+    pieces.map(piece => colorings.first_where(coloring => piece.has(coloring.link))?.paint.fill)
+  )
   List.filled_by(link_count, link => shades[place_of(link, pieces)])
+}
+
+// A piece with no color keeps its usual shade, unless that was given to another.
+fn of_pieces(given: [Color?]) -> List<Color> {
+  usual = distinct_shades(given.size)
+  fills = given.filter_map(fill => fill)
+  var shades = List<Color>(), taken = usual + fills, rng = random.new(0)
+  for at, shade in usual {
+    shades.push(
+      given[at] else if fills.has(shade) { take_another(edit taken, edit rng) } else { shade }
+    )
+  }
+
+  shades
 }
 
 fn distinct_shades(count: Size) -> List<Color> {
@@ -57,11 +73,19 @@ fn distinct_shades(count: Size) -> List<Color> {
   }
 
   var shades = List<Color>(), rng = random.new(0)
-  while shades.size < count {
-    shades.push_unique(palette.get(shades.size) else unlike(shades, edit rng))
-  }
-
+  while shades.size < count { _ = take_another(edit shades, edit rng) }
   shades
+}
+
+// Adds a shade to those that are taken, and returns it.
+fn take_another(edit taken: List<Color>, edit rng: Rng) -> Color {
+  loop {
+    shade = palette.first_where(color => not taken.has(color)) else unlike(taken, edit rng)
+    if not taken.has(shade) {
+      taken.push(shade)
+      return shade
+    }
+  }
 }
 
 // Of some random light colors, the one that looks least like any that's taken.

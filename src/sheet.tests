@@ -1,9 +1,10 @@
 import math { tau }
 import random
 import ./figure { Figure }
+import ./paints { Coloring, Paint }
 import ./pose { Point }
-import ./samples { large_mechanism, pinned, random_mechanism, with_random_rams }
-import ./sheet_reader { DrawnLink, Reading, read_sheet }
+import ./samples { large_mechanism, pinned, random_colorings, random_mechanism, with_random_rams }
+import ./sheet_reader { DrawnLink, Reading, read_sheet, without_fills }
 import ./velocity_model as model
 import ./layout
 import ./shades
@@ -28,7 +29,7 @@ fn scattered_sheet(mechanism: Mechanism, seed: Int) -> Text {
   compose(mechanism, found, Sketch {
     figure,
     positions: pose.choose(mechanism, found, wanted, edit rng).map(layout.position_of),
-    shades: shades.of_links(found.pieces, mechanism.links.size),
+    shades: shades.of_links(found.pieces, mechanism.links.size, mechanism.colorings),
   })
 }
 
@@ -36,6 +37,7 @@ fn expect_true_sheet(mechanism: Mechanism, document: Str) {
   sheet = read_sheet(document)
   expect sheet.links.size == mechanism.links.size and sheet.pins.size == mechanism.pin_names.size
   expect_true_shades(mechanism, sheet)
+  expect_colors_as_given(mechanism, sheet)
   expect_safe_surplus(mechanism, sheet)
   expect_links_on_their_pins(mechanism, sheet)
   expect_rams_between_their_pins(mechanism, sheet)
@@ -65,6 +67,24 @@ fn expect_true_shades(mechanism: Mechanism, sheet: Reading) {
   }
 
   expect sheet.rows.filter_map(row => (try row.swatch, row.detail)).sorted() == expected.sorted()
+}
+
+// As the owner gave them.
+table fill_of(paint: Paint) -> Str {
+  :yellow => "#f6c550"
+  :blue   => "#7fbde9"
+  :green  => "#93d08f"
+  :red    => "#f39a83"
+  :purple => "#c6a8e6"
+  :teal   => "#7fdcd2"
+  :pink   => "#f7b9d6"
+  :brown  => "#c9a577"
+}
+
+fn expect_colors_as_given(mechanism: Mechanism, sheet: Reading) {
+  for coloring in mechanism.colorings {
+    expect sheet.links[coloring.link].fill == fill_of(coloring.paint)
+  }
 }
 
 // The bars that are dashed are the ones that are named, and taking the sheet's advice frees
@@ -237,6 +257,38 @@ test "so does one with the real layout, wherever its rams are and however many h
     with_random_rams(random_mechanism(each(0..4)), 1),
   )
   expect_true_sheet(mechanism, render(mechanism, rigidity.analyze(mechanism), 1))
+}
+
+// Leaves out each random color line that the model says would clash with an earlier one.
+fn with_random_colors(take mechanism: Mechanism, seed: Int) -> Mechanism {
+  velocities = model.random_motion(mechanism.links)
+  for next in random_colorings(mechanism, seed) {
+    agrees = mechanism.colorings.all(
+      earlier => (earlier.paint == next.paint)
+        == (velocities[earlier.link] == velocities[next.link])
+    )
+    if agrees { mechanism.colorings.push(next) }
+  }
+
+  mechanism
+}
+
+fn expect_only_fills_change(plain: Mechanism, seed: Int) {
+  colored = with_random_colors(plain, seed)
+  document = scattered_sheet(colored, seed)
+  expect_true_sheet(colored, document)
+  expect without_fills(document) == without_fills(scattered_sheet(plain, seed))
+}
+
+test "so does a sheet with colors, and they change nothing but its fills" {
+  seed = each(0..60)
+  mechanism = random_mechanism(seed)
+  expect_only_fills_change(each(mechanism, with_random_rams(mechanism, seed)), seed)
+}
+
+test "so does a large one with colors" {
+  seed = each(0..3)
+  expect_only_fills_change(large_mechanism(seed), seed)
 }
 
 test "a sheet has the report's verdicts and rows, and a ram in its key just if there is one" {

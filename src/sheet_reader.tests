@@ -48,6 +48,16 @@ pub fn read_sheet(document: Str) -> Reading {
   reading
 }
 
+// All of the file but the values of its fills.
+pub fn without_fills(document: Str) -> List<Text> {
+  var parts = List<Text>()
+  for part in document.split_text(" fill='") {
+    parts.push(if parts.is_empty() { part } else { part.cut('\'').1 else panic("a fill ends") })
+  }
+
+  parts
+}
+
 fn drawn_link(line: Str, fill: Str) -> DrawnLink {
   DrawnLink {
     fill,

@@ -33,7 +33,7 @@ pub fn Sketch.of(mechanism: Mechanism, found: Rigidity, seed: Int) -> Sketch {
   Sketch {
     figure,
     positions: points.map(layout.position_of),
-    shades: shades.of_links(found.pieces, mechanism.links.size),
+    shades: shades.of_links(found.pieces, mechanism.links.size, mechanism.colorings),
   }
 }
 
