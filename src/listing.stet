@@ -9,6 +9,7 @@
 import unicode
 import ./mechanism { Link, Mechanism }
 import ./paints { Coloring, Paint }
+import ./rigidity
 import ./shades
 
 const pin_separators = ascii_set(" ,")
@@ -122,6 +123,9 @@ pub fn parse(source: [u8]) -> Mechanism {
 
 // These are the only mistakes that can't be found until the rigid pieces are known.
 pub fn check_colors(mechanism: Mechanism, pieces: [List<Size>]) {
+  proved require rigidity.are_disjoint(pieces)
+  claim succeeds == shades.can_follow(mechanism.colorings, pieces)
+
   clash = shades.first_clash(pieces, mechanism.colorings) else return
   (earlier, later) = (clash.earlier, clash.later)
   name = mechanism.links[later.link].name

@@ -5,6 +5,7 @@ import ./listing
 import ./mechanism { Mechanism }
 import ./report { Report }
 import ./rigidity { Rigidity }
+import ./shades
 import ./sheet
 
 table Failure   | exit_code: u8 {
@@ -106,6 +107,7 @@ fn is_stdout(out: Path?) -> Bool {
 
 fn write_results(mechanism: Mechanism, found: Rigidity, options: Options) {
   proved require found.skeleton.stands_for(mechanism)
+  proved require shades.can_follow(mechanism.colorings, found.pieces)
 
   if options.out is some(out) {
     document = sheet.render(mechanism, found, options.seed)

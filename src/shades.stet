@@ -20,14 +20,43 @@ pub spec fn show_pieces(shades: [Color], pieces: [List<Size>]) -> Bool {
   }
 }
 
+// Two colored links have the same color just when they're in one piece.
+pub spec fn can_follow(colorings: [Coloring], pieces: [List<Size>]) -> Bool {
+  every a in colorings {
+    every b in colorings {
+      (a.paint.fill == b.paint.fill)
+        == any piece in pieces { piece.has(a.link) and piece.has(b.link) }
+    }
+  }
+}
+
 // Two color lines that can't both be followed if shades are to show the pieces. They give one color
 // to two pieces, or two colors to one.
 pub data Clash { earlier: Coloring, later: Coloring }
 
 pub fn first_clash(pieces: [List<Size>], colorings: [Coloring]) -> Clash? {
+  proved require are_disjoint(pieces)
+  claim (result is none) == can_follow(colorings, pieces)
+
   places = colorings.map(coloring => place_of(coloring.link, pieces))
+  prove every j, a in colorings {
+    every i, b in colorings {
+      (places[i] == places[j]) == any piece in pieces { piece.has(a.link) and piece.has(b.link) }
+    }
+  }
+
   for j, later in colorings {
+    invariant every b in 0..j {
+      every a in 0..b {
+        (colorings[a].paint.fill == colorings[b].paint.fill) == (places[a] == places[b])
+      }
+    }
+
     for i, earlier in colorings[..j] {
+      invariant every a in 0..i {
+        (colorings[a].paint.fill == later.paint.fill) == (places[a] == places[j])
+      }
+
       if (earlier.paint.fill == later.paint.fill) != (places[i] == places[j]) {
         return Clash { earlier, later }
       }
@@ -43,8 +72,10 @@ fn place_of(link: Size, pieces: [List<Size>]) -> Size {
 
 // The shade of each link. A link's color goes to its whole piece.
 pub fn of_links(pieces: [List<Size>], link_count: Size, colorings: [Coloring]) -> List<Color> {
-  proved require are_disjoint(pieces)
+  proved require are_disjoint(pieces) and can_follow(colorings, pieces)
+  proved require every coloring in colorings { coloring.link < link_count }
   claim result.size == link_count and show_pieces(result, pieces)
+  claim every coloring in colorings { result[coloring.link] == coloring.paint.fill }
 
   shades = of_pieces(
     pieces.map(piece => colorings.first_where(coloring => piece.has(coloring.link))?.paint.fill)
@@ -54,10 +85,27 @@ pub fn of_links(pieces: [List<Size>], link_count: Size, colorings: [Coloring]) -
 
 // A piece with no color keeps its usual shade, unless that was given to another.
 fn of_pieces(given: [Color?]) -> List<Color> {
+  proved require every j in 0..given.size {
+    every i in 0..j { given[i] is none or given[i] != given[j] }
+  }
+
+  claim result.size == given.size and are_distinct(result)
+  claim every at, fill in given { fill is none or fill == result[at] }
+
   usual = distinct_shades(given.size)
   fills = given.filter_map(fill => fill)
   var shades = List<Color>(), taken = usual + fills, rng = random.new(0)
   for at, shade in usual {
+    invariant shades.size == at and are_distinct(shades)
+    invariant every kept in usual + fills + shades { taken.has(kept) }
+    invariant every done, chosen in shades {
+      if given[done] is some(fill) {
+        chosen == fill
+      } else {
+        not fills.has(chosen) and (chosen == usual[done] or not usual.has(chosen))
+      }
+    }
+
     shades.push(
       given[at] else if fills.has(shade) { take_another(edit taken, edit rng) } else { shade }
     )
@@ -66,11 +114,14 @@ fn of_pieces(given: [Color?]) -> List<Color> {
   shades
 }
 
-fn distinct_shades(count: Size) -> List<Color> {
-  claim result.size == count
-  claim every j in 0..count {
-    every i in 0..j { result[i] != result[j] }
+spec fn are_distinct(shades: [Color]) -> Bool {
+  every j in 0..shades.size {
+    every i in 0..j { shades[i] != shades[j] }
   }
+}
+
+fn distinct_shades(count: Size) -> List<Color> {
+  claim result.size == count and are_distinct(result)
 
   var shades = List<Color>(), rng = random.new(0)
   while shades.size < count { _ = take_another(edit shades, edit rng) }
@@ -79,6 +130,8 @@ fn distinct_shades(count: Size) -> List<Color> {
 
 // Adds a shade to those that are taken, and returns it.
 fn take_another(edit taken: List<Color>, edit rng: Rng) -> Color {
+  claim not (old taken).has(result) and taken == old taken + [result]
+
   loop {
     shade = palette.first_where(color => not taken.has(color)) else unlike(taken, edit rng)
     if not taken.has(shade) {

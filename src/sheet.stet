@@ -9,6 +9,7 @@ import ./mechanism { Mechanism }
 import ./ram_shape { RamShape }
 import ./report { Finding, Report }
 import ./rigidity { Rigidity }
+import ./shades
 import ./sketch { Sketch }
 import ./svg { number }
 
@@ -30,6 +31,7 @@ type Page { width: F64, height: F64 = 0.0, body: List<Html> = [] }
 
 pub fn render(mechanism: Mechanism, found: Rigidity, seed: Int) -> Text {
   proved require found.skeleton.stands_for(mechanism)
+  proved require shades.can_follow(mechanism.colorings, found.pieces)
 
   compose(mechanism, found, Sketch.of(mechanism, found, seed))
 }

@@ -7,7 +7,6 @@ import ./samples { large_mechanism, pinned, random_colorings, random_mechanism, 
 import ./sheet_reader { DrawnLink, Reading, read_sheet, without_fills }
 import ./velocity_model as model
 import ./layout
-import ./shades
 
 test "text wraps at its spaces, and a word that can't wrap isn't cut off" {
   var page = Page { width: 200.0 }

@@ -19,7 +19,12 @@ pub data Sketch { figure: Figure, positions: List<Vec>, shades: List<Color> }
 
 pub fn Sketch.of(mechanism: Mechanism, found: Rigidity, seed: Int) -> Sketch {
   proved require found.skeleton.stands_for(mechanism)
+  proved require shades.can_follow(mechanism.colorings, found.pieces)
   claim result.shades.size == mechanism.links.size
+
+  claim every coloring in mechanism.colorings {
+    result.shades[coloring.link] == coloring.paint.fill
+  }
 
   // Two links have the same shade just when they're locked together.
   claim every a, first in found.skeleton.bodies {
