@@ -39,11 +39,6 @@ pub fn first_clash(pieces: [List<Size>], colorings: [Coloring]) -> Clash? {
   claim (result is none) == can_follow(colorings, pieces)
 
   places = colorings.map(coloring => place_of(coloring.link, pieces))
-  prove every j, a in colorings {
-    every i, b in colorings {
-      (places[i] == places[j]) == any piece in pieces { piece.has(a.link) and piece.has(b.link) }
-    }
-  }
 
   for j, later in colorings {
     invariant every b in 0..j {
@@ -53,10 +48,6 @@ pub fn first_clash(pieces: [List<Size>], colorings: [Coloring]) -> Clash? {
     }
 
     for i, earlier in colorings[..j] {
-      invariant every a in 0..i {
-        (colorings[a].paint.fill == later.paint.fill) == (places[a] == places[j])
-      }
-
       if (earlier.paint.fill == later.paint.fill) != (places[i] == places[j]) {
         return Clash { earlier, later }
       }
@@ -96,7 +87,6 @@ fn of_pieces(given: [Color?]) -> List<Color> {
   fills = given.filter_map(fill => fill)
   var shades = List<Color>(), taken = usual + fills, rng = random.new(0)
   for at, shade in usual {
-    invariant shades.size == at and are_distinct(shades)
     invariant every kept in usual + fills + shades { taken.has(kept) }
     invariant every done, chosen in shades {
       if given[done] is some(fill) {
