@@ -8,10 +8,11 @@ import subprocess
 import xml.etree.ElementTree as ElementTree
 
 
-def sketch(links, rams={}):
+def sketch(links, rams={}, colors={}):
     """Returns a sheet's lines of text, its links' fills and its pins. The first link is fixed."""
     listing = "".join(f"link {name}: {' '.join(map(str, pins))}\n" for name, pins in links.items())
     listing += "".join(f"ram {name}: {a} {b}\n" for name, (a, b) in rams.items())
+    listing += "".join(f"color {name}: {color}\n" for name, color in colors.items())
     listing += f"title {next(iter(links))}\nfixed {next(iter(links))}\n"
     svg = subprocess.check_output([os.environ["PROGRAM"], "-", "-o", "-"], input=listing.encode())
     assert b"nan" not in svg.lower() and b"inf" not in svg.lower()
@@ -81,8 +82,21 @@ def planter_with_twin_rams_on_every_row(rows=100):
         assert f"right {row} (fights left {row})" in texts
 
 
+def wing_with_every_bar_colored_beside_many_tines(bays=200, tines=200):
+    links = {"toolbar": ["hinge", 0]}
+    links |= {f"tine {at}": ["hinge", f"tip{at}"] for at in range(tines)}
+    bars = [[0, 1]] + [[at + a, at + 2] for at in range(2 * bays) for a in (0, 1)]
+    links |= {f"bar {at}": pins for at, pins in enumerate(bars)}
+    colors = {f"bar {at}": "yellow" for at in range(len(bars))} | {"toolbar": "brown"}
+
+    _, fills, _ = sketch(links, colors=colors)
+    assert fills[0] == "#c9a577" and set(fills[1 + tines :]) == {"#f6c550"}
+    assert len(set(fills)) == tines + 2
+
+
 names_that_look_like_markup()
 no_three_pins_in_line()
 planter_with_many_rows()
 boom_with_every_bay_cross_braced()
 planter_with_twin_rams_on_every_row()
+wing_with_every_bar_colored_beside_many_tines()
