@@ -87,6 +87,22 @@ in the order listed, and each that takes away a motion is a working ram. A ram's
 
 If motions are left with every ram held, "Still free" names the links that can flop.
 
+## Colors
+
+To keep a link the same color on every draft, give it a line anywhere in the list:
+
+    color bucket: pink
+    color boom: brown   # a comment
+
+The colors are `yellow`, `blue`, `green`, `red`, `purple`, `teal`, `pink` and `brown`. A link can have
+one color line, and a ram can't have any. Coloring the fixed link colors its beam and pedestals. The
+program chooses for the rest, and the report doesn't mention colors.
+
+A shade still marks one rigid piece. So the links that are locked to a colored link take its color, and
+no others do. It's a mistake in the list, with or without `-o`, to give two colors to links that are
+locked together, or one color to links that can move relative to one another. The message gives both
+lines.
+
 ## Saving, exit codes and speed
 
 `-o` refuses to replace your list, by any of that file's names. If the list comes through a pipe, any
@@ -107,7 +123,7 @@ comes down to counting pins and distances. The proofs show that the program does
 (src/laman.stet states it), and stop short of the geometry.
 - The number of motions is the one that the count gives for your links and pins.
 - Two links are put in one cluster, and given the same shade, just when the count says that they're
-  locked together. Rams play no part in this count, or in the one above.
+  locked together. Rams and colors play no part in this count, or in the one above.
 - The motions left with the rams held are those that the count gives with a bar for every ram, whether
   or not they fight. The links that are still free are just those that it doesn't lock to the frame,
   and if no motions are left, there are none.
@@ -115,6 +131,9 @@ comes down to counting pins and distances. The proofs show that the program does
   some link, including a ram's pins. So does leaving out any one of the other choices. Neither the fixed
   link nor a pin's only link, such as a tool with its tip, is ever among them. That no spare bar is
   missed, that the last listed are chosen, and that rams don't change the choice, are only tested.
+- A link that you color is given that color as its shade, whatever the seed or the order of the list.
+  The check on colors refuses them just when one piece is given two, or two pieces are given one.
+  Reading the color lines, the eight colors' codes, and filling the SVG with the shades are only tested.
 - A pin makes one joint for each link after its first, so three links make two. The Joints and Motions
   lines are given the total over all the pins.
 - The Motions line adds up, though the joints, the motions and the redundant constraints are each
@@ -138,9 +157,10 @@ comes down to counting pins and distances. The proofs show that the program does
   mechanisms.
 - That the report puts the results in the right words: both verdicts, the rams' rows, and the names of
   the clusters' links, the surplus bars and the links that are still free.
-- All that turns the results into SVG. Some 500 random sheets are read back, 200 with rams and most
-  with their pins scattered at random, to see that:
+- All that turns the results into SVG. Some 600 random sheets are read back, over 200 with rams, 120
+  with colors and most with their pins scattered at random, to see that:
   - the fills, and each cluster's swatch and names, match the model's pieces
+  - each colored link has its color, and colors change nothing in the file but its fills
   - the dashed bars are the surplus ones, and the model can do without them and keep every pin
   - each link covers its own pins, and each fixed pin stands on a ground symbol
   - each ram reaches both its pins and has its name, clear of a bar or a ram with the same pins

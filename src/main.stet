@@ -20,6 +20,9 @@ table Failure   | exit_code: u8 {
 // FILE has a line such as "link crank: A B" for each link and its pins, one such as "fixed
 // toolbar", and may have one such as "title Folding wing". Each ram, if there are any, has a line
 // such as "ram lift: K L".
+//
+// A line such as "color bucket: pink" colors a link, and all that's locked to it. The colors are
+// yellow, blue, green, red, purple, teal, pink and brown, and each can go to just one rigid piece.
 data Options {
   file: cli.FileOrDash,  // the list of links, or - for standard input
   out: cli.FileOrDash?,  // save the sketch, or with -, print it in place of the report

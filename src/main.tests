@@ -1,6 +1,7 @@
 // These run the real main on a simulated machine.
 import random
 import server/scenarios { CommandResult, read_file, read_file_bytes, run_command, write_file }
+import ./paints
 import ./samples { listing_of }
 import ./sheet_reader { read_sheet, without_fills }
 
@@ -589,5 +590,13 @@ test "a colored surplus bar is still dashed, and its cluster has its color" with
     expect sheet.links[4].is_dashed and sheet.links[4].fill == "#f39a83"
     expect sheet.links[2].fill == "#f39a83"
     expect sheet.rows.filter_map(row => row.swatch) == ["#f39a83"]
+  })
+}
+
+test "the help shows a color line, and names each color" with scenarios {
+  with_tool(() => {
+    help = run_command("--help").stdout
+    expect help.contains(`"color bucket: pink"`)
+    expect paints.Paint.all.all(paint => help.contains(paint.name))
   })
 }
