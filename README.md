@@ -118,31 +118,35 @@ crisscross it add about twenty seconds.
 
 **Proved**, for every list that gets an answer
 
-The first four take Laman's theorem on trust. It says that for pins in general positions, rigidity
-comes down to counting pins and distances. The proofs show that the program does that count exactly
-(src/laman.stet states it), and stop short of the geometry.
+The proofs cover what's worked out from your list once it's read. Reading it, and turning the results
+into words and SVG, are only tested.
+
+"The count" below is Laman's. His theorem says that for pins in general positions, rigidity comes down
+to counting pins and distances, and it's taken on trust. The proofs show that the program does that
+count exactly (src/laman.stet states it), and stop short of the geometry.
 - The number of motions is the one that the count gives for your links and pins.
-- Two links are put in one cluster, and given the same shade, just when the count says that they're
-  locked together. Rams and colors play no part in this count, or in the one above.
+- Two links are put in one rigid piece, and given the same shade, just when the count says that they're
+  locked together. Rams and colors change neither the pieces nor that number of motions.
 - The motions left with the rams held are those that the count gives with a bar for every ram, whether
-  or not they fight. The links that are still free are just those that it doesn't lock to the frame,
-  and if no motions are left, there are none.
-- Leaving out any or all of the surplus bars leaves the number of motions as it is, and every pin on
-  some link, including a ram's pins. So does leaving out any one of the other choices. Neither the fixed
-  link nor a pin's only link, such as a tool with its tip, is ever among them. That no spare bar is
-  missed, that the last listed are chosen, and that rams don't change the choice, are only tested.
+  or not they fight. The links that are still free are just those that the count then doesn't lock to
+  the frame. If no motions are left, no link is free.
+- You can leave out any or all of the surplus bars, or else one link from "Or instead". The number of
+  motions stays the same, and every pin is still on some link, including a ram's pins. You're never
+  told to leave out the fixed link, or a pin's only link, such as a tool with its tip. That no spare bar
+  is missed, that the last listed are chosen, and that rams don't change the choice, are only tested.
 - A link that you color is given that color as its shade, whatever the seed or the order of the list.
-  The check on colors refuses them just when one piece is given two, or two pieces are given one.
-  Reading the color lines, the eight colors' codes, and filling the SVG with the shades are only tested.
+  Colors are refused as clashing just when one piece is given two, or two pieces are given the same one.
+  The eight colors' codes are only tested.
 - A pin makes one joint for each link after its first, so three links make two. The Joints and Motions
-  lines are given the total over all the pins.
+  lines use the total over all the pins.
 - The Motions line adds up, though the joints, the motions and the redundant constraints are each
   counted separately.
 - In the positions that are chosen, pins are at least 40 pixels apart and no three are exactly in
   line. In a crowded sketch, three can still look as if they are.
-- A file is written only at the very path that was checked. If you name your list, a path that leads
-  to the same file fails that check. That the list is the one that you named, and the check on a list
-  that's piped or given with `<`, are only tested.
+- Nothing is saved until the `-o` file passes a check. If you name your list, the check refuses that
+  file by any of its names. That the right name is taken from the command line is only tested. So is
+  the check on a list from standard input, and it can let `-o` overwrite a list that's given with the
+  shell's `<<<` (see REVIEWS.md).
 
 **Checked for every sheet**
 - The velocity equations of the pose that's chosen give just the motions that the pebble game counted,
@@ -150,7 +154,9 @@ comes down to counting pins and distances. The proofs show that the program does
   found, the program stops and saves nothing.
 
 **Only tested**
-- Reading your list, including that a comment is never taken for pins, and that the program finishes.
+- Reading your list, including its color lines, and that a `#` comment isn't taken for pins (but for
+  the forgotten colon above).
+- That the program finishes.
 - The counts agree with the geometry: with textbook linkages, and with a separate model that solves the
   velocity equations of 1,500 small random mechanisms and 100 of up to 80 links.
 - What each ram moves or fights, and whether it can stroke, against that model on 1,000 random
