@@ -65,3 +65,67 @@ These follow README.md or NOTES.md, but could hurt a user.
   b.txt is gone. With drafts side by side in one folder, that's one slip of tab completion.
 - **Two pieces can't have one color.** A left and a right wing that are both pink exit 1. This is the
   open question in NOTES.md.
+
+## 2027-01-08, at 5fd164d (a second look, mostly at the picture)
+
+One new bug, in the drawing. The code hasn't changed since the review above, so its three bugs stand.
+
+### What was tried
+- About 1,400 sheets were measured in a browser, for links that can't be seen, names on the wrong link or
+  pin, tiny lettering and anything off the page. 900 were random lists of up to 8 links. The rest were
+  hitches, backhoes, rakes, planters and stacked plates, most with ten or twelve seeds. The hitch, the
+  backhoe, the examples and the machines of up to 12 rows had none of those faults.
+- 239 lists with no color lines, against a build from before colors. Every report and sheet was the same.
+- `-o` with `..`, trailing slashes, a dangling link, a missing folder and an output that's appended to,
+  and a save that's cut short by a size limit. The list and the earlier sheet were always kept.
+- Rams on the frame alone, on loose links and beside twin bars, a list cut short, and an empty one.
+- Large shapes: a frame with 3,000 holes, 300 bars on two pins, 1,000 rams on two pins, and 1,500 links in
+  grids, scissors, many branches or none joined. Their sheets took up to 65 s, about what README.md says.
+  Heavily overbraced plates are slower, even with no sheet: 63 s for a grid of 1,444 with four pins each,
+  and 163 s for 1,500 with five random pins. No real machine is like those, so they aren't counted as a bug.
+
+### Bug
+1. **A plate vanishes from the sheet when two or more others cover it between them.** The input is:
+
+       link frame: A M
+       link wing: A N B C
+       link front gusset: A N B
+       link rear gusset: A B C
+       ram fold: M N
+       fixed frame
+
+   The wing should be seen, since the spec has the plates drawn, and NOTES.md gives a plate that would be
+   hidden an extra corner. Instead the gussets hide all of it, with each of seeds 1 to 10, and "wing" is
+   lettered on the rear gusset. Both gussets are surplus, so every plate in sight is dashed, and the whole
+   wing looks as if it could be left out. The sheet gives no warning.
+
+   It can hide the surplus link too:
+
+       link frame: A M
+       link front plate: A N B
+       link rear plate: A C D
+       link middle plate: A B C
+       link web: A N B C D
+       ram fold: M N
+       fixed frame
+
+   The sheet says "Surplus bars: web", so the web should be seen dashed. Instead nothing in the drawing
+   looks dashed, and "web" is lettered on the middle plate. The web is hidden with each of seeds 1 to 10.
+   Both reports are right. Of the 900 random lists, 25 had a link that was wholly hidden.
+
+### For the owner to decide
+- **Three pins can look in line on a sheet that isn't crowded.** README.md warns of that only for crowded
+  ones. With `frame: A B C D` and four links from `tine 1: A` to `tine 4: D`, the four pivots are within
+  one pixel of a level line 914 pixels long. That meets rule 5 exactly, but not to the eye.
+- **A name can be lettered on a link of another piece.** README.md allows crossings, but doesn't mention
+  this. On the 16-row planter below, "row unit 10" and "row unit 15" are both on row unit 15's plate, so the
+  two seem to share a shade. Planters of up to 12 rows were clear of this.
+
+      { echo "link tractor: A B"; echo "link lower: A C"; echo "link upper: B D"
+        echo "link toolbar: C D $(for i in $(seq 16); do printf 'U%s L%s ' $i $i; done)"
+        for i in $(seq 16); do echo "link upper arm $i: U$i V$i"; echo "link lower arm $i: L$i W$i"
+          echo "link row unit $i: V$i W$i disc$i"; done
+        echo "fixed tractor"; } | tmp/main - -o planter.svg
+
+- **"and" is one more stray word that's read as a pin.** The four-bar in the review above, written as
+  `link crank: A and C` and so on, "can't move". The only hint is "pin and counts as 3".
