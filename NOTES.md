@@ -17,7 +17,8 @@
 5. The sketch is never degenerate: no pins on top of each other, no three in a line, and no pose
    that has more motions than were counted, whether the rams float or are held.
 6. Every sheet warns me that special dimensions, such as parallel bars, may behave differently.
-7. My list of links is never overwritten by `-o`, whether I name it, pipe it or give it with `<`.
+7. My list of links is never overwritten by `-o`, whether I name it, pipe it, or give it with `<`,
+   `<<` or `<<<`.
 8. A comment after my pins is never counted as pins, however I space its `#`. Either it is left out,
    or the list is refused. README.md gives the one limit, which is a forgotten colon.
 9. The motions left with the rams held are the true number for pins in general positions, even where

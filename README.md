@@ -105,9 +105,9 @@ lines.
 
 ## Saving, exit codes and speed
 
-`-o` refuses to replace your list, by any of that file's names. If the list comes through a pipe, any
-file might be its source, so `-o` then replaces only an empty file or an earlier sheet. Nothing can
-stop the shell's own `> list`.
+`-o` refuses to replace your list, by any of that file's names. If the list comes through a pipe, or
+is given with `<<` or `<<<`, any file might be its source, so `-o` then replaces only an empty file or
+an earlier sheet. Nothing can stop the shell's own `> list`.
 
 The exit code is 0 whether or not the linkage moves, 1 for a mistake in the list, 2 for wrong
 arguments or a list that can't be read, and 3 if the output can't be written. A sheet of thirty links
@@ -145,8 +145,7 @@ count exactly (src/laman.stet states it), and stop short of the geometry.
   line. In a crowded sketch, three can still look as if they are.
 - Nothing is saved until the `-o` file passes a check. If you name your list, the check refuses that
   file by any of its names. That the right name is taken from the command line is only tested. So is
-  the check on a list from standard input, and it can let `-o` overwrite a list that's given with the
-  shell's `<<<` (see REVIEWS.md).
+  the check on a list that's piped, or given with `<`, `<<` or `<<<`.
 
 **Checked for every sheet**
 - The velocity equations of the pose that's chosen give just the motions that the pebble game counted,

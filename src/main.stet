@@ -1,6 +1,8 @@
 import cli
+import file_details
 import io
 import system
+import unix
 import ./listing
 import ./mechanism { Mechanism }
 import ./report { Report }
@@ -46,20 +48,25 @@ fn stop(failure: Failure, message: Str) -> u8 {
   io.report(failure.exit_code, "linkage: {system.unquoted_line(message)}")
 }
 
-// `file` is where the bytes came from. It's none unless that was named, or given whole with `<`.
-data Input { bytes: List<u8>, file: io.Stat? }
+// `file` is where the bytes came from. It's none unless that was named, or was redirected whole.
+data Input { bytes: List<u8>, file: unix.Metadata? }
 
 fn read_input(path: Path?) -> Input {
   claim if succeeds and path is some(named) {
-    any io.stat(asked) returned found { identical(asked, named) and result.file == found }
+    any file_details.metadata(asked, follows) returned found {
+      identical(asked, named) and follows and result.file == found
+    }
   }
 
   if path is some(named) {
-    return Input { bytes: io.reader(named).read_all(), file: io.stat(named) }
+    return Input {
+      bytes: io.reader(named).read_all(),
+      file: file_details.metadata(named, follow: true),
+    }
   }
 
   redirected = io.open_stdin() else return Input { bytes: io.read_stdin(), file: none }
-  Input { bytes: redirected.read_all(), file: redirected.stat() }
+  Input { bytes: redirected.read_all(), file: file_details.metadata_of(redirected) }
 }
 
 table Risk  | message: Str {
@@ -67,17 +74,20 @@ table Risk  | message: Str {
   untraced  | "--out isn't an earlier sheet, so it might overwrite the list of links"
 }
 
-// A list that came through a pipe may have been made from any file but an empty one or a sheet.
+// A list that came through a pipe may have been made from any file but an empty one or a sheet. So
+// may one in a file that has no name, which is how a shell can pass a here-string or here-document.
 fn risk_to_list(input: Input, out: Path?) -> Risk? {
   claim if succeeds and out is some(path) {
-    any io.stat(asked) returned found {
-      identical(asked, path) and match found {
+    any file_details.metadata(asked, follows) returned found {
+      identical(asked, path) and follows and match found {
         none => result is none
         some(target) => if input.file is some(source)
             and target.device == source.device
             and target.inode == source.inode {
           result is some(:same_file)
-        } else if input.file?.kind is some(:file) or target.kind is not :file or target.size == 0 {
+        } else if (input.file is some(own) and own.kind is :file and own.links > 0)
+            or target.kind is not :file
+            or target.size == 0 {
           result is none
         } else {
           any holds_sheet(opened) returned is_sheet {
@@ -89,10 +99,10 @@ fn risk_to_list(input: Input, out: Path?) -> Risk? {
   }
 
   path = try out
-  target = try io.stat(path)
+  target = try file_details.metadata(path, follow: true)
   if input.file is some(source) {
     if target.is_same_file(source) { return :same_file }
-    if source.kind is :file { return none }
+    if source.kind is :file and source.links > 0 { return none }
   }
 
   if target.kind is not :file or target.size == 0 or holds_sheet(path) { none } else { :untraced }
