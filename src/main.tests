@@ -600,3 +600,49 @@ test "the help shows a color line, and names each color" with scenarios {
     expect paints.Paint.all.all(paint => help.contains(paint.name))
   })
 }
+
+// A four-bar, with the pins of its three moving links as they were typed.
+fn four_bar_with(crank: Str, rod: Str, rocker: Str) -> Text {
+  "link frame: A B\nlink crank: {crank}\nlink rod: {rod}\nlink rocker: {rocker}\nfixed frame\n"
+}
+
+test "a remark after the pins is refused, and doesn't lock a four-bar" with scenarios {
+  advice = "can't be a pin, since a pin begins with a letter or digit: begin a comment with a # that has a space before and after it"
+  with_tool(() => {
+    expect_mistake(four_bar_with("A C // steel", "C D", "D B // steel"), "line 2: '//' {advice}")
+    expect_mistake(four_bar_with("A C", "C D (steel)", "D B"), "line 3: '(steel)' {advice}")
+  })
+}
+
+test "so is a pin of two words" with scenarios {
+  with_tool(() => {
+    expect_mistake(
+      four_bar_with("A, front pin", "front pin, D", "D B"),
+      "line 2: a pin's name is one word: put commas between all the pins, or between none",
+    )
+  })
+}
+
+test "a title, a link's name and the rest of a pin may still hold such marks" with scenarios {
+  list = """
+    title Lift // second draft
+    link frame: 1 , B'
+    link crank, left hand: 1 Ö-2 # steel, not cast // check
+    link rod (steel): Ö-2,ось, tip/a
+    link rocker: ось B',
+    fixed frame
+    """
+  with_tool(() => {
+    expect findings_on(list) == """
+      Lift // second draft
+      It can move: 1 motion is left.
+
+      Links: 4, with frame fixed
+      Joints: 4
+      Motions: 3 x (4 - 1) - 2 x 4 + 0 redundant = 1
+      Locked clusters: none
+      Surplus bars: none
+      Unshared pins: tip/a (on rod (steel))
+      """
+  })
+}
