@@ -203,3 +203,51 @@ test "only a link can be colored, and only once" {
   expect refusal_with("color arm: pink\ncolor  arm : {each("pink", "red")}")
     == "line 4: there's already a color for 'arm', on line 3"
 }
+
+test "a word is a pin just if it begins with a letter or digit, of any alphabet" {
+  for code in 0x21..0x20000 {
+    c = Char.of(u32(code)) else continue
+    if c is '#' | ',' | ':' or not unicode.is_printable(c) or unicode.is_default_ignorable(c) {
+      continue  // These have rules of their own.
+    }
+
+    source = "link arm: A {c}x x{c}y\nfixed arm"
+    if unicode.category(c).label[0] is 'L' | 'N' {
+      expect parse(source).pin_names.size == 3
+    } else {
+      expect refusal(source).starts_with("line 1: '{c}x' can't be a pin, since ")
+    }
+  }
+}
+
+test "a remark is named by its first word, wherever it begins and whatever follows it" {
+  start = "{each("link", "ram")} stay:{each("", " M ", " M N ", " M,N,", " M, N\t")}"
+  mark = each("//", "--", ";", "(steel)", "\u{2013}", "\u{37e}")
+  rest = each("", " steel", " M", " steel, not cast", " note: steel", " {mark}")
+  expect refusal_with("{start}{mark}{rest}").starts_with("line 3: '{mark}' can't be a pin, since ")
+}
+
+test "a # in a pin has its own message, whatever else is wrong with the pins" {
+  expect refusal("link arm: {each("A // see", "A, front pin")} #2")
+    == "line 1: '#2' can't be a pin, and a comment needs a space before and after its #"
+}
+
+test "pins are read if commas are between all of them or none, and are otherwise refused" {
+  gaps = List.filled_by(each(1..=3), _ => each(" ", "\t\u{a0}", ",", " , ", ", ,"))
+  pins = ["A", "M", "N", "P"][..gaps.size + 1]
+  keyword = each("link", "ram")
+  spare = each("", " ", ", ")
+  typed = List.filled_by(gaps.size, at => "{gaps[at]}{pins[at + 1]}").join("")
+  line = "{keyword} stay, left hand:{spare}A{typed}{spare}"
+  if 0 < gaps.count(gap => gap.has(',')) < gaps.size {
+    expect refusal_with(line).starts_with("line 3: a pin's name is one word")
+  } else if keyword == "link" {
+    expect parse("{line}\nfixed stay, left hand").pin_names.join(" ") == pins.join(" ")
+  } else {
+    expect (refusal_with(line) == "accepted") == (pins.size == 2)
+  }
+}
+
+test "any other word is a pin" {
+  expect parse("link arm: A and C\nfixed arm").pin_names == ["A", "and", "C"]
+}
