@@ -36,6 +36,8 @@
   `title Harrow #2` is whole, and a link's name may hold a `#` too.
 - A `#` anywhere in a pin's name is a mistake in the list. The message gives the line and the pin as it
   was typed, and says how to write a comment.
+- Any numeral can begin a pin, such as Ⅳ or ①. If a line's pins have several mistakes, I'm told of a `#`
+  first, then of a pin that begins with no letter or digit, and then of commas mixed with spaces.
 - A link with no pins, a pin twice on one link, two links with one name, and a character that can't
   be printed are all refused. So is an invisible character, except in a title or a comment.
 - A ram may come anywhere in the list. It's refused, with the line, unless it has two different pins

@@ -26,6 +26,11 @@ name can't hold a `#`. A link's name can, so one slip isn't caught: if you forge
 name, and a comment that touches a pin has one, as in `link arm A C# note: the top`, you get a link
 called `arm A C# note` with the pins `the` and `top`. Look for it under "Unshared pins" and "Loose".
 
+A pin's name is one word, and begins with a letter or digit of any alphabet. So a remark such as
+`// steel` or `(steel)` after a link's or a ram's pins is refused. So is a line that has a comma between
+two pins and only spaces between another two, such as `link crank: A, front pin`. Any other word is a
+pin, even the `and` in `A and C`, and joins the links that have it.
+
 A file name of `-` reads standard input. The list above gives:
 
     Row marker that can't fold
@@ -153,8 +158,8 @@ count exactly (src/laman.stet states it), and stop short of the geometry.
   found, the program stops and saves nothing.
 
 **Only tested**
-- Reading your list, including its color lines, and that a `#` comment isn't taken for pins (but for
-  the forgotten colon above).
+- Reading your list, including its color lines, that stray words are refused as above, and that a `#`
+  comment isn't taken for pins (but for the forgotten colon).
 - That the program finishes.
 - The counts agree with the geometry: with textbook linkages, and with a separate model that solves the
   velocity equations of 1,500 small random mechanisms and 100 of up to 80 links.

@@ -30,6 +30,8 @@ pub type Problem =
   | repeated_pin(Text)
   | repeated_color(Text, line: Int)
   | pin_like_comment(Text)
+  | pin_like_remark(Text)
+  | mixed_separators
   | pin_on_no_link(Text)
   | unknown_link(Text)
   | unknown_color(Text)
@@ -62,6 +64,9 @@ pub fn Mistake.message(self) -> Text {
     :repeated_color(name, line) => "there's already a color for '{name}', on line {line}"
     :pin_like_comment(name) =>
       "'{name}' can't be a pin, and a comment needs a space before and after its #"
+    :pin_like_remark(name) => "'{name}' can't be a pin, since a pin begins with a letter or digit: begin a comment with a # that has a space before and after it"
+    :mixed_separators =>
+      "a pin's name is one word: put commas between all the pins, or between none"
     :pin_on_no_link(name) => "this ram's pin '{name}' isn't on any link"
     :unknown_link(name) => "there's no link called '{name}'"
     :unknown_color(word) =>
@@ -177,7 +182,7 @@ fn Draft.add_line(edit self, words: [Text], line: Int) {
   if keyword != "title" and words.any(has_invisible) { fail Problem.invisible }
 
   match keyword {
-    "link" | "ram" if pin_with_hash(typed) is some(pin) => fail Problem.pin_like_comment(pin)
+    "link" | "ram" if stray_words(typed) is some(problem) => fail problem
     "link" => @add_link(rest)
     "ram" => @add_ram(rest, line)
     "color" => @add_color(rest, line)
@@ -191,10 +196,30 @@ fn Draft.add_line(edit self, words: [Text], line: Int) {
 
 fn has_invisible(word: Str) -> Bool { word.chars.any(c => unicode.is_default_ignorable(c)) }
 
-// What follows such a pin may be a comment, so nothing else on its line is worth judging.
-fn pin_with_hash(link: Str) -> Text? {
-  pins = try link.cut(':').1
-  pins.split_in(pin_separators).first_where(pin => pin.has('#'))
+// Looks for signs that some words weren't meant as pins. If there's one, nothing else on the line
+// is worth judging.
+fn stray_words(link: Str) -> Problem? {
+  after_name = try link.cut(':').1
+  if after_name.split_in(pin_separators).first_where(pin => pin.has('#')) is some(pin) {
+    return :pin_like_comment(pin)
+  }
+
+  // A second colon has a message of its own, unless a remark began before it.
+  between_commas =
+    after_name.cut(':').0.split(',').map(part => part.words().list()).filter(pins => pins.size > 0)
+  if between_commas.join([]).first_where(pin => not begins_like_pin(pin)) is some(pin) {
+    return :pin_like_remark(pin)
+  }
+
+  is_mixed = between_commas.size > 1 and between_commas.any(pins => pins.size > 1)
+  if is_mixed { :mixed_separators } else { none }
+}
+
+// Not every alphabet's digits are decimal ones to Unicode.
+fn begins_like_pin(word: Str) -> Bool {
+  word.chars.first() is some(c)
+    and (unicode.is_letter(c)
+      or unicode.category(c) is :decimal_number | :letter_number | :other_number)
 }
 
 fn name_and_pins(text: Str) -> (Str, List<Str>)? {
