@@ -646,3 +646,33 @@ test "a title, a link's name and the rest of a pin may still hold such marks" wi
       """
   })
 }
+
+test "a title keeps its joiner, soft hyphen and non-joiner" with scenarios {
+  title = "👨\u{200d}🌾 Kreisel\u{ad}egge \u{62e}\u{627}\u{6a9}\u{200c}\u{648}\u{631}\u{632}"
+  list = "title {title}\nlink frame: A\nlink tine: A\nfixed frame\n"
+  with_tool(() => {
+    expect findings_on(list) == """
+      {title}
+      It can move: 1 motion is left.
+
+      Links: 2, with frame fixed
+      Joints: 1
+      Motions: 3 x (2 - 1) - 2 x 1 + 0 redundant = 1
+      Locked clusters: none
+      Surplus bars: none
+      """
+
+    expect run_command("- -o out", input: list).exit_code == 0
+    document = read_file("out") else panic("the sheet was saved")
+    expect document.contains("<title>{title}</title>") and document.contains(">{title}</text>")
+  })
+}
+
+test "a link's name still can't have a joiner" with scenarios {
+  with_tool(() => {
+    expect_mistake(
+      "title 👨\u{200d}🌾 Harrow\nlink frame: A\nlink ti\u{200d}ne: A\nfixed frame\n",
+      "line 3: there's a character here that can't be printed",
+    )
+  })
+}
