@@ -251,3 +251,22 @@ test "pins are read if commas are between all of them or none, and are otherwise
 test "any other word is a pin" {
   expect parse("link arm: A and C\nfixed arm").pin_names == ["A", "and", "C"]
 }
+
+test "a title keeps each character that's printable or invisible, except the direction controls" {
+  for code in 0..0x110000 {
+    c = Char.of(u32(code)) else continue
+    if c.is_space() { continue }  // These separate words or lines.
+    is_allowed = match unicode.category(c) {
+      :control | :private_use => false
+      :unassigned => unicode.is_default_ignorable(c)
+      else => not (0x202a <= code <= 0x202e or 0x2066 <= code <= 0x2069)
+    }
+
+    source = "title 1{c}2\nlink a: A\nfixed a"
+    if is_allowed {
+      expect parse(source).title == unicode.nfc("1{c}2")
+    } else {
+      expect refusal(source) == "line 1: there's a character here that can't be printed"
+    }
+  }
+}
