@@ -40,6 +40,8 @@
   first, then of a pin that begins with no letter or digit, and then of commas mixed with spaces.
 - A link with no pins, a pin twice on one link, two links with one name, and a character that can't
   be printed are all refused. So is an invisible character, except in a title or a comment.
+- A title keeps its invisible characters, in the report and on the sheet. It can't have control
+  characters, or the direction controls U+202A to U+202E and U+2066 to U+2069.
 - A ram may come anywhere in the list. It's refused, with the line, unless it has two different pins
   that are each on a link, and a name that no link or other ram has. So is `fixed` naming a ram.
 - If a link takes the name of an earlier ram, the mistake is on the link's line, and gives the ram's too.

@@ -158,11 +158,22 @@ fn words_of(line: [u8]) -> List<Text> {
   var words = List<Text>()
   for word in unicode.words(text) {
     if word == "#" or (words.is_empty() and word.starts_with("#")) { break }
-    if not word.chars.all(c => unicode.is_printable(c)) { fail Problem.unprintable }
+    in_title = words.first() is some("title")
+    if not word.chars.all(c => unicode.is_printable(c) or (in_title and is_safe_invisible(c))) {
+      fail Problem.unprintable
+    }
+
     words.push(word)
   }
 
   words
+}
+
+// Emoji and the spelling of some languages need joiners and the like. A direction control could
+// reorder the text that follows it.
+fn is_safe_invisible(c: Char) -> Bool {
+  if c is '\u{202a}'..='\u{202e}' | '\u{2066}'..='\u{2069}' { return false }
+  unicode.is_default_ignorable(c) or unicode.category(c) is :format
 }
 
 // Some editors start a new line at these and others don't, so there's no telling where a comment or
