@@ -676,3 +676,12 @@ test "a link's name still can't have a joiner" with scenarios {
     )
   })
 }
+
+test "the seventeenth tine isn't gray" with scenarios {
+  pins = "ABCDEFGHIJKLMNOPQ"
+  list = listing_of("{pins} {pins.char_list().map(pin => "{pin}").join(" ")}")
+  with_tool(() => {
+    drawn = read_sheet(run_command("- -o -", input: list).stdout).links
+    expect drawn.filter_map((link, shape) => if shape.is_gray() { link } else { none }) == [0]
+  })
+}

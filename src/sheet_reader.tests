@@ -121,6 +121,14 @@ fn sides_of(corners: [Spot]) -> List<(Spot, Spot)> {
   List.filled_by(corners.size, at => (corners[at], corners[(at + 1) % corners.size]))
 }
 
+pub fn DrawnLink.is_gray(self) -> Bool {
+  [least, _, most] = [1, 3, 5]
+      .map(at => @fill[at..at + 2].parse_digits(16) else panic("a link's fill is in hex"))
+      .sorted()
+    else panic("there are three channels")
+  most - least < 40
+}
+
 // Whether the spot is filled, by SVG's nonzero rule.
 pub fn DrawnLink.covers(self, spot: Spot) -> Bool {
   @paths.any(strokes => {
