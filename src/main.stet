@@ -119,7 +119,7 @@ fn is_stdout(out: Path?) -> Bool {
 }
 
 fn write_results(mechanism: Mechanism, found: Rigidity, options: Options) {
-  proved require found.skeleton.stands_for(mechanism)
+  proved require found.skeleton.stands_for(mechanism) and found.has_frame_first(mechanism)
   proved require shades.can_follow(mechanism.colorings, found.pieces)
 
   if options.out is some(out) {

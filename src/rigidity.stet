@@ -60,8 +60,12 @@ pub spec fn Rigidity.adds_up(self, mechanism: Mechanism) -> Bool {
   @motions == 3 * (mechanism.links.size - 1) - 2 * mechanism.all_joints() + @redundant_constraints
 }
 
+pub spec fn Rigidity.has_frame_first(self, mechanism: Mechanism) -> Bool {
+  @pieces.size > 0 and @pieces[0].has(mechanism.fixed)
+}
+
 pub fn analyze(mechanism: Mechanism) -> Rigidity {
-  claim result.skeleton.stands_for(mechanism) and result.pieces[0].has(mechanism.fixed)
+  claim result.skeleton.stands_for(mechanism) and result.has_frame_first(mechanism)
   claim result.adds_up(mechanism)
   claim not result.dispensable.has(mechanism.fixed) and not result.surplus.has(mechanism.fixed)
   claim mechanism.keeps_every_pin(result.surplus)

@@ -11,6 +11,11 @@ const palette: List<Color> = [
   "#c9a577", "#fbe9c0", "#d3e2ff",
 ].map(hex => colors.parse(hex) else panic("the palette is in hex"))
 
+pub spec fn is_gray(shade: Color) -> Bool {
+  (red, green, blue) = (shade.red(), shade.green(), shade.blue())
+  max(red, max(green, blue)) - min(red, min(green, blue)) < 40
+}
+
 // Two links have the same shade just when they're in one piece.
 pub spec fn show_pieces(shades: [Color], pieces: [List<Size>]) -> Bool {
   every a in 0..shades.size {
@@ -67,6 +72,9 @@ pub fn of_links(pieces: [List<Size>], link_count: Size, colorings: [Coloring]) -
   proved require every coloring in colorings { coloring.link < link_count }
   claim result.size == link_count and show_pieces(result, pieces)
   claim every coloring in colorings { result[coloring.link] == coloring.paint.fill }
+  claim every link, shade in result {
+    if is_gray(shade) { pieces[0].has(link) }
+  }
 
   shades = of_pieces(
     pieces.map(piece => colorings.first_where(coloring => piece.has(coloring.link))?.paint.fill)
@@ -82,17 +90,22 @@ fn of_pieces(given: [Color?]) -> List<Color> {
 
   claim result.size == given.size and are_distinct(result)
   claim every at, fill in given { fill is none or fill == result[at] }
+  claim every at in 1..given.size {
+    if given[at] is none { not is_gray(result[at]) }
+  }
 
   usual = distinct_shades(given.size)
   fills = given.filter_map(fill => fill)
   var shades = List<Color>(), taken = usual + fills, rng = random.new(0)
   for at, shade in usual {
     invariant every kept in usual + fills + shades { taken.has(kept) }
+    invariant usual.is_empty() or taken.has(palette[0])
     invariant every done, chosen in shades {
       if given[done] is some(fill) {
         chosen == fill
       } else {
-        not fills.has(chosen) and (chosen == usual[done] or not usual.has(chosen))
+        not fills.has(chosen)
+          and (chosen == usual[done] or not (usual.has(chosen) or is_gray(chosen)))
       }
     }
 
@@ -112,15 +125,24 @@ spec fn are_distinct(shades: [Color]) -> Bool {
 
 fn distinct_shades(count: Size) -> List<Color> {
   claim result.size == count and are_distinct(result)
+  claim count == 0 or result[0] == palette[0]
+  claim every at in 1..count { not is_gray(result[at]) }
 
   var shades = List<Color>(), rng = random.new(0)
-  while shades.size < count { _ = take_another(edit shades, edit rng) }
+  while shades.size < count {
+    invariant shades.is_empty() or shades[0] == palette[0]
+    invariant every at in 1..shades.size { not is_gray(shades[at]) }
+
+    _ = take_another(edit shades, edit rng)
+  }
+
   shades
 }
 
 // Adds a shade to those that are taken, and returns it.
 fn take_another(edit taken: List<Color>, edit rng: Rng) -> Color {
   claim not (old taken).has(result) and taken == old taken + [result]
+  claim if (old taken).has(palette[0]) { not is_gray(result) } else { result == palette[0] }
 
   loop {
     shade = palette.first_where(color => not taken.has(color)) else unlike(taken, edit rng)

@@ -30,7 +30,7 @@ table Style | size: F64 | weight: Str {
 type Page { width: F64, height: F64 = 0.0, body: List<Html> = [] }
 
 pub fn render(mechanism: Mechanism, found: Rigidity, seed: Int) -> Text {
-  proved require found.skeleton.stands_for(mechanism)
+  proved require found.skeleton.stands_for(mechanism) and found.has_frame_first(mechanism)
   proved require shades.can_follow(mechanism.colorings, found.pieces)
 
   compose(mechanism, found, Sketch.of(mechanism, found, seed))

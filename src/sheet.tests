@@ -51,6 +51,7 @@ fn expect_true_shades(mechanism: Mechanism, sheet: Reading) {
   var names_by_fill = Map<Text, List<Text>>()
   for a, link in mechanism.links {
     names_by_fill.get_or_insert(sheet.links[a].fill, []).push(link.name)
+    expect not sheet.links[a].is_gray() or velocities[a] == velocities[mechanism.fixed]
     for b in 0..a {
       expect (sheet.links[a].fill == sheet.links[b].fill) == (velocities[a] == velocities[b])
     }

@@ -18,7 +18,7 @@ pub const outline_width = 1.6
 pub data Sketch { figure: Figure, positions: List<Vec>, shades: List<Color> }
 
 pub fn Sketch.of(mechanism: Mechanism, found: Rigidity, seed: Int) -> Sketch {
-  proved require found.skeleton.stands_for(mechanism)
+  proved require found.skeleton.stands_for(mechanism) and found.has_frame_first(mechanism)
   proved require shades.can_follow(mechanism.colorings, found.pieces)
   claim result.shades.size == mechanism.links.size
 
@@ -30,6 +30,13 @@ pub fn Sketch.of(mechanism: Mechanism, found: Rigidity, seed: Int) -> Sketch {
   claim every a, first in found.skeleton.bodies {
     every b, second in found.skeleton.bodies {
       (result.shades[a] == result.shades[b]) == found.basis.locks(first + second)
+    }
+  }
+
+  // Only the links that are locked to the frame can be gray.
+  claim every link, body in found.skeleton.bodies {
+    if shades.is_gray(result.shades[link]) {
+      found.basis.locks(found.skeleton.bodies[mechanism.fixed] + body)
     }
   }
 
