@@ -28,6 +28,8 @@
 11. Leaving out surplus bars never leaves a ram's pin without a link.
 12. A link that I color has that color on the sheet, whatever the seed or the order of my list.
 13. Colors never change the counts, or where anything is drawn.
+14. Only the frame's piece is ever gray. A fill is gray if the largest and smallest of its red, green
+    and blue differ by less than 40 of 255.
 
 ## Other rules
 - Names are case-sensitive. A link's name may have spaces but no colon. Pins are separated by spaces
@@ -73,7 +75,7 @@
   or "Or instead", and it isn't dashed. So a linkage can be overbraced with no link that can go, and the
   report says so.
 - The fixed link is drawn as a hatched beam, with a pedestal under each of its pins. They're gray
-  unless I color that link or one that's locked to it, and no other piece is ever gray.
+  unless I color that link or one that's locked to it.
 - A link with one pin is drawn with a free end. A bar that another link would hide is drawn bent, and
   such a plate gets an extra corner.
 - A ram is drawn over the links, with a white barrel at its first pin and a dark rod. Its name is on the

@@ -142,6 +142,8 @@ count exactly (src/laman.stet states it), and stop short of the geometry.
 - A link that you color is given that color as its shade, whatever the seed or the order of the list.
   Colors are refused as clashing just when one piece is given two, or two pieces are given the same one.
   The eight colors' codes are only tested.
+- Only a link that's locked to the frame can be given a gray shade, however many pieces there are, with
+  or without color lines. Gray means that its red, green and blue differ by less than 40 of 255.
 - A pin makes one joint for each link after its first, so three links make two. The Joints and Motions
   lines use the total over all the pins.
 - The Motions line adds up, though the joints, the motions and the redundant constraints are each
@@ -169,7 +171,8 @@ count exactly (src/laman.stet states it), and stop short of the geometry.
   the clusters' links, the surplus bars and the links that are still free.
 - All that turns the results into SVG. Some 600 random sheets are read back, over 200 with rams, 120
   with colors and most with their pins scattered at random, to see that:
-  - the fills, and each cluster's swatch and names, match the model's pieces
+  - the fills, and each cluster's swatch and names, match the model's pieces, and nothing that moves
+    is gray
   - each colored link has its color, and colors change nothing in the file but its fills
   - the dashed bars are the surplus ones, and the model can do without them and keep every pin
   - each link covers its own pins, and each fixed pin stands on a ground symbol

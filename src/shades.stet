@@ -145,7 +145,8 @@ fn take_another(edit taken: List<Color>, edit rng: Rng) -> Color {
   claim if (old taken).has(palette[0]) { not is_gray(result) } else { result == palette[0] }
 
   loop {
-    shade = palette.first_where(color => not taken.has(color)) else unlike(taken, edit rng)
+    shade =
+      palette.first_where(color => not taken.has(color)) else unlike(taken, edit rng) else continue
     if not taken.has(shade) {
       taken.push(shade)
       return shade
@@ -153,16 +154,21 @@ fn take_another(edit taken: List<Color>, edit rng: Rng) -> Color {
   }
 }
 
-// Of some random light colors, the one that looks least like any that's taken.
-fn unlike(taken: [Color], edit rng: Rng) -> Color {
+// Of some random light colors that aren't gray, the one that looks least like any that's taken.
+fn unlike(taken: [Color], edit rng: Rng) -> Color? {
   looks = taken.map(color => color.to_oklab())
   candidates =
     List.filled_by(64, _ => colors.rgb(light(edit rng), light(edit rng), light(edit rng)))
-  candidates.max_by(color => {
+  candidates.filter(has_hue).max_by(color => {
     (l, a, b) = color.to_oklab()
     looks.map(look => (look.0 - l).powi(2) + (look.1 - a).powi(2) + (look.2 - b).powi(2)).min()
       else F64.infinity()
-  }) else panic("there are 64 candidates")
+  })
+}
+
+fn has_hue(color: Color) -> Bool {
+  channels = [color.red(), color.green(), color.blue()]
+  channels.any(strong => channels.any(weak => Int(strong) - weak >= 40))
 }
 
 fn light(edit rng: Rng) -> u8 { u8(rng.between(135, 250)) }
