@@ -10,8 +10,8 @@ pub data DrawnPin { center: Spot, radius: F64, is_pivot: Bool }
 pub data Row { heading: Text, swatch: Text? = none, detail: Text = "" }
 
 pub data Reading {
-  links: Map<Int, DrawnLink> = Map(),
-  rams: List<DrawnLink> = [],  // Each has its barrel's fill, and that's its last path.
+  links: Map<Int, DrawnLink> = Map(),  // in the order that they're painted
+  rams: List<DrawnLink> = [],          // Each has its barrel's fill, and that's its last path.
   pins: List<DrawnPin> = [],
   labels: Map<Text, Spot> = Map(),
   rows: List<Row> = [],
@@ -152,4 +152,51 @@ pub fn DrawnLink.distance_to(self, spot: Spot) -> F64 {
       })
       .min()
     else F64.infinity()
+}
+
+// Whether all that's painted after the link stays more than `gap` away from the spot.
+pub fn Reading.is_open(self, link: Int, spot: Spot, gap: F64) -> Bool {
+  var is_later = false
+  for index, drawn in @links {
+    if is_later and drawn.distance_to(spot) <= gap { return false }
+    if index == link { is_later = true }
+  }
+
+  @rams.all(ram => ram.distance_to(spot) > gap)
+    and @pins.all(pin => (pin.center - spot).length() - pin.radius > gap)
+}
+
+// Whether the link's fill shows at some spot of a grid, with `gap` to spare.
+pub fn Reading.shows_fill(self, link: Int, spacing: F64, gap: F64) -> Bool {
+  drawn = @links[link]
+  corners = drawn.paths.join([]).join([])
+  var low = corners[0], high = corners[0]
+  for corner in corners { (low, high) = (low.min(corner), high.max(corner)) }
+
+  var spot = low
+  while spot.y <= high.y {
+    if drawn.covers(spot) and @is_open(link, spot, gap) { return true }
+    spot = if spot.x < high.x {
+      vec2(spot.x + spacing, spot.y)
+    } else {
+      vec2(low.x, spot.y + spacing)
+    }
+  }
+
+  false
+}
+
+// How many pixels of the link's outline show.
+fn Reading.outline_shown(self, link: Int) -> F64 {
+  @links[link].paths.join([]).flat_map(sides_of).sum(((a, b)) => {
+    spots = List.filled_by(10, step => a.mix(b, (F64(step) + 0.5) / 10.0))
+    (b - a).length() * F64(spots.count(spot => @is_open(link, spot, 2.0))) / 10.0
+  })
+}
+
+// The link shows its own fill and outline, and its name is on a part that shows.
+pub fn Reading.expect_plainly_seen(self, link: Int, name: Str) {
+  expect @shows_fill(link, spacing: 8.0, gap: 15.0)
+  expect @outline_shown(link) >= 60.0
+  expect @links[link].covers(@labels[name]) and @is_open(link, @labels[name], 4.0)
 }
