@@ -71,6 +71,19 @@ pub fn large_mechanism(seed: Int) -> Mechanism {
   listing.parse(text + "fixed l{rng.below(link_count)}\n")
 }
 
+// A wing on a frame, with two to five more plates or bars on its pins, in any order.
+pub fn stacked_plates(seed: Int) -> Mechanism {
+  var rng = random.new(seed)
+  wing = "ABCDEF".char_list()[..rng.between(4, 6)].map(pin => "{pin}")
+  var words: List<Text> = [wing.join("")]
+  for _ in 0..rng.between(2, 5) {
+    words.push(rng.sample(wing, [2, 3, 3, 3, 4][rng.below(5)]).join(""))
+  }
+
+  rng.shuffle(edit words)
+  pinned("AM {words.join(" ")} {if rng.chance(0.5) { "M-B" } else { "" }}")
+}
+
 // Adds up to ten rams between any of the pins. A mechanism with just one pin gives way to another.
 pub fn with_random_rams(mechanism: Mechanism, seed: Int) -> Mechanism {
   var rng = random.new(-1 - seed)

@@ -43,6 +43,7 @@ fn expect_true_sheet(mechanism: Mechanism, document: Str) {
   expect_ground_symbols(mechanism, sheet)
   expect_general_pose(mechanism, sheet)
   expect_overlaps_named(mechanism, sheet)
+  expect_hidden_named(mechanism, sheet)
   expect document.contains(">Special dimensions, such as parallel bars, may behave differently.<")
 }
 
@@ -204,6 +205,27 @@ fn expect_overlaps_named(mechanism: Mechanism, sheet: Reading) {
   expect named.is_empty()
 }
 
+// Each link can be seen, or else is named as hidden, and no more than a sliver shows of one that
+// is.
+fn expect_hidden_named(mechanism: Mechanism, sheet: Reading) {
+  var named = Set<Text>()
+  if sheet.detail("Hidden") is some(text) {
+    for name in text.trim_suffix(" (behind other parts in the sketch)").split_text(", ") {
+      named.add(name)
+    }
+  }
+
+  for index, link in mechanism.links {
+    if named.swap_remove(link.name) {
+      expect not sheet.shows_fill(index, spacing: 4.0, gap: 4.0)
+    } else {
+      expect [16.0, 4.0, 1.0].any(spacing => sheet.shows_fill(index, spacing, gap: 0.8))
+    }
+  }
+
+  expect named.is_empty()
+}
+
 fn expect_general_pose(mechanism: Mechanism, sheet: Reading) {
   centers = sheet.pins.map(pin => pin.center)
   for k, c in centers {
@@ -257,6 +279,17 @@ test "so does one with the real layout, wherever its rams are and however many h
     with_random_rams(random_mechanism(each(0..4)), 1),
   )
   expect_true_sheet(mechanism, render(mechanism, rigidity.analyze(mechanism), 1))
+}
+
+test "however a few plates are stacked, each is plainly seen" {
+  seed = each(0..24)
+  mechanism = samples.stacked_plates(seed)
+  document = render(mechanism, rigidity.analyze(mechanism), seed)
+  expect_true_sheet(mechanism, document)
+  sheet = read_sheet(document)
+  for index, link in mechanism.links {
+    if link.pins.size > 2 { sheet.expect_plainly_seen(index, link.name) }
+  }
 }
 
 // Leaves out each random color line that the model says would clash with an earlier one.
