@@ -30,6 +30,7 @@
 13. Colors never change the counts, or where anything is drawn.
 14. Only the frame's piece is ever gray. A fill is gray if the largest and smallest of its red, green
     and blue differ by less than 40 of 255.
+15. Every link can be seen on the sheet, or the sheet says that it's hidden.
 
 ## Other rules
 - Names are case-sensitive. A link's name may have spaces but no colon. Pins are separated by spaces
@@ -83,6 +84,8 @@
   pin. The key shows a ram only if there is one.
 - A pin counts as drawn over a link or a ram, for the "Not joints" line, as soon as their outlines
   touch.
+- A link counts as hidden, for the "Hidden" line, if links, rams and pins leave only slivers of its fill,
+  up to about two pixels wide. The line names links in the order listed.
 - A crowded, overbraced sketch may have a nearly flat triangle, and README.md has to say so.
 - Each link that's locked to nothing has its own shade.
 - Shades never repeat, but beyond about forty pieces some look alike, so clusters are also listed by

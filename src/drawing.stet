@@ -24,12 +24,8 @@ pub fn Drawing.of(mechanism: Mechanism, found: Rigidity, sketch: Sketch) -> Draw
   beam_width = high.x - low.x + 2.0 * beam_overhang
   var layers: List<Html> = [fixed_link(mechanism, sketch, beam_left, beam_width)]
 
-  // Large plates go underneath, where they hide the least.
-  shapes = sketch.figure.shapes
-  moving =
-    List.filled_by(mechanism.links.size, link => link).filter(link => link != mechanism.fixed)
-  for link in moving.sorted_by(link => (shapes[link].form is :bar, -shapes[link].nodes.size)) {
-    outline = link_outline(shapes[link], sketch.positions, found.surplus.has(link))
+  for link in sketch.figure.stack {
+    outline = link_outline(sketch.figure.shapes[link], sketch.positions, found.surplus.has(link))
     layers.push(shaded(link, sketch.shades[link], outline))
   }
 

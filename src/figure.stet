@@ -24,13 +24,14 @@ pub fn Shape.outlines(self, positions: [Vec]) -> List<List<Vec>> {
 }
 
 // The nodes are the pins, followed by the corners that only the drawing has. There's a shape for
-// each link.
-pub data Figure { node_count: Size, shapes: List<Shape>, rams: List<RamShape> }
+// each link, and `stack` has the moving links in the order that they're painted.
+pub data Figure { node_count: Size, shapes: List<Shape>, stack: List<Size>, rams: List<RamShape> }
 
 pub fn Figure.of(mechanism: Mechanism) -> Figure {
   var figure = Figure {
     node_count: mechanism.pin_names.size,
     shapes: [],
+    stack: [],
     rams: ram_shape.shapes_of(mechanism),
   }
 
@@ -38,8 +39,12 @@ pub fn Figure.of(mechanism: Mechanism) -> Figure {
     shape = shape_of(mechanism, index, figure.node_count)
     figure.node_count += shape.nodes.size - link.pins.size
     figure.shapes.push(shape)
+    if index != mechanism.fixed { figure.stack.push(index) }
   }
 
+  // Large plates go underneath, where they hide the least.
+  shapes = figure.shapes
+  figure.stack.sort_by(link => (shapes[link].form is :bar, -shapes[link].nodes.size))
   figure
 }
 

@@ -67,7 +67,7 @@ pub fn name_of(link: Link) -> Text {
   `"` + link.name.replace(`"`, `""`) + `"`
 }
 
-fn names_of(mechanism: Mechanism, links: [Size]) -> Text {
+pub fn names_of(mechanism: Mechanism, links: [Size]) -> Text {
   links.map(link => name_of(mechanism.links[link])).join(", ")
 }
 

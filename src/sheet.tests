@@ -333,7 +333,7 @@ test "a sheet has the report's verdicts and rows, and a ram in its key just if t
   expect document.contains(">With the rams held, {motions} motion") == has_rams
   expect document.contains(">Ram<") == has_rams
 
-  rows = read_sheet(document).rows.filter(row => row.heading != "Not joints")
+  rows = read_sheet(document).rows.filter(row => row.heading is not "Not joints" | "Hidden")
   findings = Report.of(mechanism, rigidity.analyze(mechanism)).findings
   expect rows.map(row => (row.heading, row.detail))
     == findings.map(row => (row.heading, row.detail))

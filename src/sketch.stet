@@ -9,6 +9,7 @@ import ./report { Finding }
 import ./rigidity { Rigidity }
 import ./shades
 import ./svg
+import ./visibility { Patch, Pile }
 
 pub const lettering_size = 14.0
 pub const pivot_radius = 7.5
@@ -93,11 +94,39 @@ fn Sketch.steel_of(self, link: Size) -> (List<List<Vec>>, F64) {
   (shape.nodes.map(pin => pedestal_under(@positions[pin], level)), 0.0)
 }
 
+fn pin_radii(mechanism: Mechanism) -> List<F64> {
+  links_at = mechanism.with_rams_held().links_by_pin()
+  links_at.map(links => if links.size > 1 { pivot_radius } else { hole_radius })
+}
+
+fn Sketch.patches_of(self, link: Size) -> List<Patch> {
+  (outlines, margin) = @steel_of(link)
+  outlines.map(outline => Patch(outline, margin))
+}
+
+// All that's painted, but for the beam and the lettering.
+pub fn Sketch.pile(self, mechanism: Mechanism) -> Pile {
+  var pile = Pile { links: Map(), on_top: [], edge: outline_width / 2.0 }
+  for link in [mechanism.fixed] + @figure.stack { pile.links[link] = @patches_of(link) }
+  for ram in 0..mechanism.rams.size { pile.on_top += @patches_of(mechanism.links.size + ram) }
+  for pin, radius in pin_radii(mechanism) { pile.on_top.push(Patch([@positions[pin]], radius)) }
+  pile
+}
+
+// A crowded sketch may hide a link altogether. Nothing reaches the fixed link's beam.
+pub fn Sketch.hidden_links(self, mechanism: Mechanism) -> Finding? {
+  pile = @pile(mechanism)
+  hidden = @figure.stack.filter(link => pile.view_of(link).is_hidden()).sorted()
+  if hidden.is_empty() { return none }
+  names = report.names_of(mechanism, hidden)
+  Finding { heading: "Hidden", detail: "{names} (behind other parts in the sketch)" }
+}
+
 // In a crowded sketch, a pin may be drawn over a link or a ram that it doesn't join, and look like
 // a joint.
 pub fn Sketch.overlaps(self, mechanism: Mechanism) -> Finding? {
   held = mechanism.with_rams_held()
-  radii = held.links_by_pin().map(links => if links.size > 1 { pivot_radius } else { hole_radius })
+  radii = pin_radii(mechanism)
   var notes = List<Text>()
   for index, link in held.links {
     (outlines, margin) = @steel_of(index)

@@ -1,0 +1,85 @@
+// Measures what's left to see of a link, once the rest of the drawing is painted over it.
+import vectors { vec2 }
+import ./geometry { Vec }
+
+// A window's radius is found to within this many pixels.
+const precision = 0.25
+
+// A gap that's narrower than two pixels only looks like a thick line.
+const sliver_radius = 1.0
+
+// All that's within `margin` of a convex outline. `low` and `high` are the corners of its box.
+pub type Patch { outline: List<Vec>, margin: F64, low: Vec, high: Vec }
+
+pub fn Patch.new(take outline: List<Vec>, margin: F64) -> Patch {
+  (low, high) = geometry.bounds(outline)
+  Patch { outline, margin, low: low - vec2(margin, margin), high: high + vec2(margin, margin) }
+}
+
+// This is negative inside it.
+fn Patch.distance_to(self, point: Vec) -> F64 { geometry.clearance(@outline, point) - @margin }
+
+fn Patch.may_reach(self, low: Vec, high: Vec) -> Bool {
+  @low.x <= high.x and low.x <= @high.x and @low.y <= high.y and low.y <= @high.y
+}
+
+// `links` are in the order that they're painted, and the rams and pins are on top. Each patch is
+// edged with a line, which hides `edge` pixels beyond it.
+pub data Pile { links: Map<Size, List<Patch>>, on_top: List<Patch>, edge: F64 }
+
+// A link's own patches, and the later ones that may cover them.
+pub type View { own: List<Patch>, covers: List<Patch> }
+
+pub fn Pile.view_of(self, link: Size) -> View {
+  own = @links[link]
+  (low, high) = box_around(own)
+  var covers = @on_top.filter(patch => patch.may_reach(low, high)), is_later = false
+  for other, patches in @links {
+    if is_later {
+      covers += patches.filter(patch => patch.may_reach(low, high))
+    }
+
+    if other == link { is_later = true }
+  }
+
+  View { own, covers: covers.map(patch => Patch(patch.outline, patch.margin + @edge)) }
+}
+
+fn box_around(patches: [Patch]) -> (Vec, Vec) {
+  geometry.bounds(patches.flat_map(patch => [patch.low, patch.high]))
+}
+
+// How far the link shows on all sides of a point. This is negative if it doesn't show there.
+pub fn View.room_at(self, point: Vec) -> F64 {
+  var room = -F64.infinity()
+  for patch in @own { room = max(room, -patch.distance_to(point)) }
+  for patch in @covers { room = min(room, patch.distance_to(point)) }
+  room
+}
+
+// A circle in which nothing covers the link.
+pub data Window { center: Vec, radius: F64 }
+
+// The widest window, or any whose radius is `enough`. It's none if only slivers show.
+pub fn View.window(self, enough: F64 = F64.infinity()) -> Window? {
+  (low, high) = box_around(@own)
+  var best = Window { center: low, radius: sliver_radius }
+  @search_square(low.mix(high, 0.5), (high - low).max_abs_component() / 2.0, enough, edit best)
+  if best.radius > sliver_radius { best } else { none }
+}
+
+// Branch and bound: a point can't have more room than another has, plus the distance between them.
+fn View.search_square(self, center: Vec, half_side: F64, enough: F64, edit best: Window) {
+  if best.radius > enough { return }
+  (radius, reach) = (@room_at(center), half_side * 2.0.sqrt())
+  if radius > best.radius { best = Window { center, radius } }
+  if radius + reach <= best.radius + precision { return }
+
+  covers = @covers.filter(patch => patch.distance_to(center) < radius + 2.0 * reach)
+  nearby = View { own: @own, covers }
+  for toward in [vec2(-0.5, -0.5), vec2(0.5, -0.5), vec2(-0.5, 0.5), vec2(0.5, 0.5)] {
+    nearby.search_square(center + toward * half_side, half_side / 2.0, enough, edit best)
+  }
+}
+
+pub fn View.is_hidden(self) -> Bool { @window(enough: sliver_radius) is none }
