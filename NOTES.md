@@ -79,6 +79,8 @@
   unless I color that link or one that's locked to it.
 - A link with one pin is drawn with a free end. A bar that another link would hide is drawn bent, and
   such a plate gets an extra corner.
+- If a plate still shows little of its fill or its outline once the pins are placed, it gets one more
+  corner, out in the clear, where that would make it plainly seen. No pin moves for this.
 - A ram is drawn over the links, with a white barrel at its first pin and a dark rod. Its name is on the
   barrel. If a bar or an earlier ram has the same pins, it's drawn alongside, on a bracket from each
   pin. The key shows a ram only if there is one.

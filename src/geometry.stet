@@ -22,6 +22,10 @@ pub fn bounds(points: [Vec]) -> (Vec, Vec) {
   (low, high)
 }
 
+pub fn middle_of(points: [Vec]) -> Vec {
+  vec2(points.sum(point => point.x), points.sum(point => point.y)) / F64(points.size)
+}
+
 // Positive if going from a through b to c is a left turn.
 pub fn turn(a: Vec, b: Vec, c: Vec) -> F64 { (b - a).cross(c - a) }
 

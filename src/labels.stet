@@ -97,8 +97,7 @@ fn Label.overlap(self, obstacle: Obstacle) -> F64 {
 
 // A link's name goes along a bar or level across a plate, and shrinks if there's no room.
 fn places_on(outline: [Vec], text: Str) -> List<Label> {
-  middle =
-    vec2(outline.sum(corner => corner.x), outline.sum(corner => corner.y)) / F64(outline.size)
+  middle = geometry.middle_of(outline)
   is_bar = outline.size == 2
   room = if is_bar {
     (outline[1] - outline[0]).length() - 2.0 * pivot_clearance

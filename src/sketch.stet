@@ -1,6 +1,7 @@
 // All that's decided about a picture before it's drawn.
 import colors { Color }
 import vectors { vec2 }
+import ./buried
 import ./figure { Figure }
 import ./geometry { Vec }
 import ./layout
@@ -43,11 +44,14 @@ pub fn Sketch.of(mechanism: Mechanism, found: Rigidity, seed: Int) -> Sketch {
 
   figure = Figure.of(mechanism)
   points = layout.arrange(mechanism, figure, found, bar_length(mechanism), seed)
-  Sketch {
+  var sketch = Sketch {
     figure,
     positions: points.map(layout.position_of),
     shades: shades.of_links(found.pieces, mechanism.links.size, mechanism.colorings),
   }
+
+  buried.uncover_plates(edit sketch, mechanism, bar_length(mechanism))
+  sketch
 }
 
 // Long names get longer bars, up to a point. Beyond it, they get smaller letters.
@@ -99,7 +103,7 @@ fn pin_radii(mechanism: Mechanism) -> List<F64> {
   links_at.map(links => if links.size > 1 { pivot_radius } else { hole_radius })
 }
 
-fn Sketch.patches_of(self, link: Size) -> List<Patch> {
+pub fn Sketch.patches_of(self, link: Size) -> List<Patch> {
   (outlines, margin) = @steel_of(link)
   outlines.map(outline => Patch(outline, margin))
 }

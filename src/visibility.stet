@@ -8,6 +8,10 @@ const precision = 0.25
 // A gap that's narrower than two pixels only looks like a thick line.
 const sliver_radius = 1.0
 
+// A plate is plainly seen through a window this wide, if this much of its outline shows too.
+pub const plain_radius = 34.0
+const plain_outline = 100.0
+
 // All that's within `margin` of a convex outline. `low` and `high` are the corners of its box.
 pub type Patch { outline: List<Vec>, margin: F64, low: Vec, high: Vec }
 
@@ -27,11 +31,23 @@ fn Patch.may_reach(self, low: Vec, high: Vec) -> Bool {
 // edged with a line, which hides `edge` pixels beyond it.
 pub data Pile { links: Map<Size, List<Patch>>, on_top: List<Patch>, edge: F64 }
 
+pub fn Pile.is_clear_at(self, point: Vec, gap: F64) -> Bool {
+  @links.all((_, patches) => not any_near(patches, point, gap))
+    and not any_near(@on_top, point, gap)
+}
+
+fn any_near(patches: [Patch], point: Vec, gap: F64) -> Bool {
+  (low, high) = (point - vec2(gap, gap), point + vec2(gap, gap))
+  patches.any(patch => patch.may_reach(low, high) and patch.distance_to(point) < gap)
+}
+
 // A link's own patches, and the later ones that may cover them.
 pub type View { own: List<Patch>, covers: List<Patch> }
 
-pub fn Pile.view_of(self, link: Size) -> View {
-  own = @links[link]
+pub fn Pile.view_of(self, link: Size) -> View { @view_as(link, @links[link]) }
+
+// The view that there would be if these were the link's patches.
+pub fn Pile.view_as(self, link: Size, take own: List<Patch>) -> View {
   (low, high) = box_around(own)
   var covers = @on_top.filter(patch => patch.may_reach(low, high)), is_later = false
   for other, patches in @links {
@@ -83,3 +99,27 @@ fn View.search_square(self, center: Vec, half_side: F64, enough: F64, edit best:
 }
 
 pub fn View.is_hidden(self) -> Bool { @window(enough: sliver_radius) is none }
+
+// A plate that's narrow anyway only needs a window of half its width.
+pub fn View.is_plain(self) -> Bool {
+  widest = @window(enough: plain_radius) else return false
+  uncovered = View { own: @own, covers: [] }
+  is_wide = widest.radius > plain_radius
+    or (uncovered.window() is some(whole) and widest.radius > whole.radius / 2.0)
+  is_wide and @own.sum(patch => @outline_shown(patch)) >= plain_outline
+}
+
+// Roughly how many pixels of a patch's straight sides show.
+fn View.outline_shown(self, patch: Patch) -> F64 {
+  var length = 0.0
+  for at in 0..patch.outline.size {
+    (a, b) = geometry.side(patch.outline, at)
+    outward = (a - b).normalize_or_zero().perpendicular() * patch.margin
+    for step in 0..10 {
+      spot = a.mix(b, (F64(step) + 0.5) / 10.0) + outward
+      if not any_near(@covers, spot, 4.0) { length += (b - a).length() / 10.0 }
+    }
+  }
+
+  length
+}

@@ -1,0 +1,54 @@
+// Gives one more corner to each plate that others would cover between them. That depends on where
+// they are, so it comes after the layout, and moves nothing that's already placed.
+import math { tau }
+import ./geometry { Vec }
+import ./mechanism { Mechanism }
+import ./sketch { Sketch }
+import ./visibility { Patch, Pile }
+
+const corner_clearance = 40.0  // from all else that's painted
+
+pub fn uncover_plates(edit sketch: Sketch, mechanism: Mechanism, bar_length: F64) {
+  var pile = sketch.pile(mechanism)
+
+  // A plate that grows can only hide those beneath it, so they come later.
+  for link in sketch.figure.stack.reversed() {
+    shape = sketch.figure.shapes[link]
+    if shape.form is not :plate or pile.view_of(link).is_plain() { continue }
+
+    [hull] = sketch.outlines(link) else panic("a plate has one outline")
+    places = free_corners(hull, sketch.positions, pile, bar_length)
+    corner = places.first_where(place => {
+      pile.view_as(link, [Patch(stretched(hull, place), shape.form.margin)]).is_plain()
+    }) else continue
+
+    sketch.figure.shapes[link].nodes.push(sketch.figure.node_count)
+    sketch.figure.node_count += 1
+    sketch.positions.push(corner)
+    pile.links[link] = sketch.patches_of(link)
+  }
+}
+
+fn stretched(hull: [Vec], corner: Vec) -> List<Vec> { geometry.convex_hull(hull + [corner]) }
+
+// Places around a plate that are clear of the rest, and of the ground. Those that would take it
+// under the fewest nodes come first, and then the nearest.
+fn free_corners(hull: [Vec], nodes: [Vec], pile: Pile, bar_length: F64) -> List<Vec> {
+  middle = geometry.middle_of(hull)
+  lowest = geometry.bounds(nodes).0.y
+  var places = List<Vec>()
+  for reach in [0.6, 0.9, 1.2, 1.6] {
+    for step in 0..24 {
+      toward = geometry.direction(tau * F64(step) / 24.0)
+      edge =
+        hull.map(corner => (corner - middle).dot(toward)).max() else panic("a plate has corners")
+      place = (middle + toward * (edge + reach * bar_length)).map(pixels => pixels.round())
+      if place.y >= lowest and pile.is_clear_at(place, corner_clearance) { places.push(place) }
+    }
+  }
+
+  places.sorted_by(place => {
+    outline = stretched(hull, place)
+    nodes.count(node => geometry.clearance(outline, node) < corner_clearance)
+  })
+}
