@@ -81,6 +81,7 @@
   such a plate gets an extra corner.
 - If a plate still shows little of its fill or its outline once the pins are placed, it gets one more
   corner, out in the clear, where that would make it plainly seen. No pin moves for this.
+- A plate's name is near its middle, or if that's covered, on the widest part of it that shows.
 - A ram is drawn over the links, with a white barrel at its first pin and a dark rod. Its name is on the
   barrel. If a bar or an earlier ram has the same pins, it's drawn alongside, on a bracket from each
   pin. The key shows a ram only if there is one.

@@ -7,9 +7,11 @@ import ./geometry { Vec }
 import ./mechanism { Mechanism }
 import ./sketch { Sketch, lettering_size }
 import ./svg { number }
+import ./visibility { View }
 
 const pivot_clearance = 16.0
 const barrel_padding = 4.0
+const window_padding = 2.0
 
 // `axis` is the direction of the writing. `drawback` counts against a place even if it's clear.
 pub data Label { text: Text, center: Vec, axis: Vec, size: F64, is_pin: Bool, drawback: F64 }
@@ -19,6 +21,7 @@ data Obstacle { outline: List<Vec>, margin: F64, weight: F64, link: Int? = none 
 
 // There's a label for each link, then one for each ram, and then one for each pin.
 pub fn place(mechanism: Mechanism, sketch: Sketch, beam: [Vec]) -> List<Label> {
+  pile = sketch.pile(mechanism)
   var labels = List<Label>(), obstacles = obstacles_in(mechanism, sketch)
   for index, link in mechanism.links {
     shape = sketch.figure.shapes[index]
@@ -28,13 +31,9 @@ pub fn place(mechanism: Mechanism, sketch: Sketch, beam: [Vec]) -> List<Label> {
       shape.outlines(sketch.positions)
     }
 
-    labels.push(
-      take_clearest(
-        outlines.flat_map(outline => places_on(outline, link.name)),
-        index,
-        edit obstacles,
-      )
-    )
+    var places = outlines.flat_map(outline => places_on(outline, link.name))
+    if shape.form is :plate { places = places_in_view(places, pile.view_of(index)) }
+    labels.push(take_clearest(places, index, edit obstacles))
   }
 
   for index, ram in mechanism.rams {
@@ -127,6 +126,27 @@ fn places_on(outline: [Vec], text: Str) -> List<Label> {
   }
 
   places
+}
+
+// The places on a plate that nothing covers. Failing those, its name goes on the widest part that
+// shows. If that's only a scrap, the name runs over it and doesn't shrink to nothing.
+fn places_in_view(places: [Label], view: View) -> List<Label> {
+  uncovered = places.filter(label => label.is_uncovered(view))
+  if not uncovered.is_empty() { return uncovered }
+
+  window = view.window() else return places
+  room = 2.0 * (max(window.radius, visibility.plain_radius) - window_padding)
+  size = min(lettering_size, room / svg.text_width(places[0].text, 1.0))
+  [Label { ..places[0], center: window.center, size }]
+}
+
+fn Label.is_uncovered(self, view: View) -> Bool {
+  ends = @ends()
+  for step in 0..=16 {
+    if not view.is_open_at(ends[0].mix(ends[1], F64(step) / 16.0), @size / 2.0) { return false }
+  }
+
+  true
 }
 
 // Above the pin and close to it is best.

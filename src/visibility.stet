@@ -65,8 +65,10 @@ fn box_around(patches: [Patch]) -> (Vec, Vec) {
   geometry.bounds(patches.flat_map(patch => [patch.low, patch.high]))
 }
 
+pub fn View.is_open_at(self, point: Vec, gap: F64) -> Bool { not any_near(@covers, point, gap) }
+
 // How far the link shows on all sides of a point. This is negative if it doesn't show there.
-pub fn View.room_at(self, point: Vec) -> F64 {
+fn View.room_at(self, point: Vec) -> F64 {
   var room = -F64.infinity()
   for patch in @own { room = max(room, -patch.distance_to(point)) }
   for patch in @covers { room = min(room, patch.distance_to(point)) }
@@ -117,7 +119,7 @@ fn View.outline_shown(self, patch: Patch) -> F64 {
     outward = (a - b).normalize_or_zero().perpendicular() * patch.margin
     for step in 0..10 {
       spot = a.mix(b, (F64(step) + 0.5) / 10.0) + outward
-      if not any_near(@covers, spot, 4.0) { length += (b - a).length() / 10.0 }
+      if @is_open_at(spot, 4.0) { length += (b - a).length() / 10.0 }
     }
   }
 
