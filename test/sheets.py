@@ -33,8 +33,8 @@ def sketch(links, rams={}, colors={}):
 
 
 def names_that_look_like_markup():
-    sketch({"</title><script>": ["<&>", "]]>"], "Träger \"1\" 'a'": ["<&>", "軸"]})
-    sketch({"frame": ["<&>", "]]>"]}, {"</g><!--": ["<&>", "]]>"]})
+    sketch({"</title><script>": ["a<&>", "b]]>"], "Träger \"1\" 'a'": ["a<&>", "軸"]})
+    sketch({"frame": ["a<&>", "b]]>"]}, {"</g><!--": ["a<&>", "b]]>"]})
 
 
 def no_three_pins_in_line():
