@@ -1,3 +1,4 @@
+import ./listing
 import ./samples { pinned }
 
 // A four-bar whose pin B has been put somewhere by hand.
@@ -29,4 +30,10 @@ test "a pin is over a tall pedestal at its wide foot, but not at the same offset
     sketch = Sketch { figure: Figure.of(mechanism), positions, shades: [] }
     expect (sketch.overlaps(mechanism)?.detail else "none") == expected
   }
+}
+
+test "a loader's plates all show, so none gets another corner" {
+  mechanism = listing.parse(samples.loader)
+  expect Sketch.of(mechanism, rigidity.analyze(mechanism), each(1..=3)).figure
+    == Figure.of(mechanism)
 }

@@ -27,3 +27,11 @@ test "the window is in the widest part that shows" {
   widest = square_under([slab(60.0, 99.0)]).window() else panic("most of it shows")
   expect 49.75 <= widest.radius <= 50.0 and (widest.center.x - 160.0).abs() <= 0.25
 }
+
+test "a plate isn't plainly seen if only a strip of it shows, or none of its outline" {
+  expect square_under([slab(0.0, 100.0)]).is_plain()
+  expect not square_under([slab(0.0, 170.0)]).is_plain()
+
+  rim = [slab(0.0, 9.0), slab(191.0, 200.0), slab(0.0, 200.0, top: 9.0), slab(0.0, 200.0, 191.0)]
+  expect not square_under(rim).is_plain()
+}

@@ -94,9 +94,18 @@ def wing_with_every_bar_colored_beside_many_tines(bays=200, tines=200):
     assert len(set(fills)) == tines + 2
 
 
+def heap_of_plates_on_a_few_pins(plates=500):
+    rng = random.Random(1)
+    texts, _, _ = sketch({f"p{at}": rng.sample(range(20), 3) for at in range(plates)})
+    line = " ".join(texts[texts.index("Hidden") + 1 :]).partition(" (behind other parts")[0]
+    hidden = [int(name[1:]) for name in line.split(", ")]
+    assert hidden == sorted(set(hidden)) and 0 not in hidden and plates / 2 < len(hidden) < plates - 1
+
+
 names_that_look_like_markup()
 no_three_pins_in_line()
 planter_with_many_rows()
 boom_with_every_bay_cross_braced()
 planter_with_twin_rams_on_every_row()
 wing_with_every_bar_colored_beside_many_tines()
+heap_of_plates_on_a_few_pins()
