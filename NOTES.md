@@ -1,10 +1,7 @@
 # Notes
 
 ## Open questions
-- Should a color outrank rule 3? The ticket on colors doesn't name that rule, and every sheet states
-  it, so it stands. A list is refused if it gives one color to links that can move relative to one
-  another, such as a left and a right wing, or two colors to links that are locked together. So a
-  draft that adds or drops a brace may need a color line taken out.
+None.
 
 ## Rules that must always hold
 1. The number of motions that I'm told is the true one for pins in general positions, even where one
@@ -51,8 +48,9 @@
 - A color line may come anywhere, and its name and comment are written as a link's are. It's refused,
   with the line, unless it has a link's name, one colon and one of the eight colors in lower case. So
   is a second one for a link, even with the same color.
-- Coloring a link colors all that are locked to it. If two color lines can't both be followed under
-  rule 3, the mistake is on the later one, and gives the earlier one too, with or without `-o`.
+- Coloring a link colors all that are locked to it. A color doesn't outrank rule 3. If two color lines
+  can't both be followed under it, the mistake is on the later one, and gives the earlier one too, with
+  or without `-o`.
 - A piece that I don't color keeps the shade that it has with no color lines, unless I gave that shade
   to another piece. Then it gets one that the sheet wasn't using. The report doesn't mention colors.
 - Lines end with LF or CR LF. Any other line break with text on both sides is refused, even in a
@@ -94,8 +92,9 @@
 - Shades never repeat, but beyond about forty pieces some look alike, so clusters are also listed by
   name.
 - When I name my list, `-o` replaces any other file that I name, even another list.
-- A list that's given with `<>`, or with `<` after some of it was read, is treated as piped. An earlier
-  sheet is any file that begins with `<svg `.
+- A list that's given with `<>`, or with `<` after some of it was read, is treated as piped. So is a
+  here-string or here-document that I name as `/dev/stdin` or `/dev/fd/3`. An earlier sheet is any file
+  that begins with `<svg `.
 - `-o /dev/stdout`, or any other name for standard output, prints the sheet with no report, as
   `-o -` does.
 - The same list and seed always give the same sheet.

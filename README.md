@@ -31,6 +31,8 @@ A pin's name is one word, and begins with a letter or digit of any alphabet. So 
 two pins and only spaces between another two, such as `link crank: A, front pin`. Any other word is a
 pin, even the `and` in `A and C`, and joins the links that have it.
 
+A title may have invisible characters, such as an emoji's joiner or a soft hyphen, but a name may not.
+
 A file name of `-` reads standard input. The list above gives:
 
     Row marker that can't fold
@@ -108,6 +110,13 @@ no others do. It's a mistake in the list, with or without `-o`, to give two colo
 locked together, or one color to links that can move relative to one another. The message gives both
 lines.
 
+## Stacked plates
+
+If other links would cover a plate, as two gussets can cover a wing, it's drawn with an extra corner
+that sticks out, and its name goes on a part that shows. That corner has no pin, and says nothing about
+the shape to cut. If a crowded sheet still hides a link wholly, a "Hidden" line on the sheet names it.
+The report has no such line.
+
 ## Saving, exit codes and speed
 
 `-o` refuses to replace your list, by any of that file's names. If the list comes through a pipe, or
@@ -179,7 +188,10 @@ count exactly (src/laman.stet states it), and stop short of the geometry.
   - each ram reaches both its pins and has its name, clear of a bar or a ram with the same pins
   - the "Not joints" line names each pin that's drawn over a link or a ram that it doesn't join, and
     none that's more than 3 pixels clear
+  - some of each link shows, or else the "Hidden" line names it
   - the pose isn't degenerate, and the sheet warns of special dimensions.
+- In a stack of a few plates, each shows its fill and outline, and has its name on a part that shows.
+  That's tried on 44 sheets.
 - The SVG is well formed, up to a thousand links.
 - The usual linkages and the loader above come out clear, with no crossed links or crossed names.
   Others may have crossings.
