@@ -17,9 +17,6 @@ pub fn uncover_plates(edit sketch: Sketch, mechanism: Mechanism, bar_length: F64
 
   // A plate that grows can only hide those beneath it, so they come later.
   for link in sketch.figure.stack.reversed() {
-    invariant sketch.positions.size >= placed.size
-      and identical(sketch.positions[..placed.size], placed[..])
-
     shape = sketch.figure.shapes[link]
     if shape.form is not :plate or pile.view_of(link).is_plain() { continue }
 

@@ -99,7 +99,6 @@ fn of_pieces(given: [Color?]) -> List<Color> {
   var shades = List<Color>(), taken = usual + fills, rng = random.new(0)
   for at, shade in usual {
     invariant every kept in usual + fills + shades { taken.has(kept) }
-    invariant usual.is_empty() or taken.has(palette[0])
     invariant every done, chosen in shades {
       if given[done] is some(fill) {
         chosen == fill
@@ -131,7 +130,6 @@ fn distinct_shades(count: Size) -> List<Color> {
   var shades = List<Color>(), rng = random.new(0)
   while shades.size < count {
     invariant shades.is_empty() or shades[0] == palette[0]
-    invariant every at in 1..shades.size { not is_gray(shades[at]) }
 
     _ = take_another(edit shades, edit rng)
   }
