@@ -3,33 +3,33 @@
 import math { tau }
 import ./geometry { Vec }
 import ./mechanism { Mechanism }
-import ./sketch { Sketch }
+import ./scene { Scene }
 import ./visibility { Patch, Pile }
 
 const corner_clearance = 40.0  // from all else that's painted
 
-pub fn uncover_plates(edit sketch: Sketch, mechanism: Mechanism, bar_length: F64) {
-  spec placed = (old sketch).positions
-  claim sketch.positions.size >= placed.size
-    and identical(sketch.positions[..placed.size], placed[..])
+pub fn uncover_plates(edit scene: Scene, mechanism: Mechanism, bar_length: F64) {
+  spec placed = (old scene).positions
+  claim scene.positions.size >= placed.size
+    and identical(scene.positions[..placed.size], placed[..])
 
-  var pile = sketch.pile(mechanism)
+  var pile = scene.pile(mechanism)
 
   // A plate that grows can only hide those beneath it, so they come later.
-  for link in sketch.figure.stack.reversed() {
-    shape = sketch.figure.shapes[link]
+  for link in scene.figure.stack.reversed() {
+    shape = scene.figure.shapes[link]
     if shape.form is not :plate or pile.view_of(link).is_plain() { continue }
 
-    [hull] = sketch.outlines(link) else panic("a plate has one outline")
-    places = free_corners(hull, sketch.positions, pile, bar_length)
+    [hull] = scene.outlines(link) else panic("a plate has one outline")
+    places = free_corners(hull, scene.positions, pile, bar_length)
     corner = places.first_where(place => {
       pile.view_as(link, [Patch(stretched(hull, place), shape.form.margin)]).is_plain()
     }) else continue
 
-    sketch.figure.shapes[link].nodes.push(sketch.figure.node_count)
-    sketch.figure.node_count += 1
-    sketch.positions.push(corner)
-    pile.links[link] = sketch.patches_of(link)
+    scene.figure.shapes[link].nodes.push(scene.figure.node_count)
+    scene.figure.node_count += 1
+    scene.positions.push(corner)
+    pile.links[link] = scene.patches_of(link)
   }
 }
 

@@ -8,7 +8,8 @@ import ./labels
 import ./mechanism { Mechanism }
 import ./ram_shape { RamShape }
 import ./rigidity { Rigidity }
-import ./sketch { Sketch, hole_radius, outline_width, pedestal_under, pivot_radius }
+import ./scene { hole_radius, outline_width, pedestal_under, pivot_radius }
+import ./sketch { Sketch }
 import ./svg { ink, xy }
 
 const surplus_red = "#c1272d"
@@ -19,27 +20,28 @@ const beam_overhang = 70.0
 pub data Drawing { body: Html, low: Vec, high: Vec }
 
 pub fn Drawing.of(mechanism: Mechanism, found: Rigidity, sketch: Sketch) -> Drawing {
-  (low, high) = sketch.bounds()
-  beam_left = vec2(low.x - beam_overhang, sketch.ground_level())
+  scene = sketch.scene
+  (low, high) = scene.bounds()
+  beam_left = vec2(low.x - beam_overhang, scene.ground_level())
   beam_width = high.x - low.x + 2.0 * beam_overhang
   var layers: List<Html> = [fixed_link(mechanism, sketch, beam_left, beam_width)]
 
-  for link in sketch.figure.stack {
-    outline = link_outline(sketch.figure.shapes[link], sketch.positions, found.surplus.has(link))
+  for link in scene.figure.stack {
+    outline = link_outline(scene.figure.shapes[link], scene.positions, found.surplus.has(link))
     layers.push(shaded(link, sketch.shades[link], outline))
   }
 
-  for index, shape in sketch.figure.rams {
-    layers.push("<g id='ram-{index + 1}'>{ram(shape, sketch.positions)}</g>\n")
+  for index, shape in scene.figure.rams {
+    layers.push("<g id='ram-{index + 1}'>{ram(shape, scene.positions)}</g>\n")
   }
 
   for pin, links in mechanism.with_rams_held().links_by_pin() {
-    symbol = if links.size > 1 { pivot(sketch.positions[pin]) } else { hole(sketch.positions[pin]) }
+    symbol = if links.size > 1 { pivot(scene.positions[pin]) } else { hole(scene.positions[pin]) }
     layers.push("<g id='pin-{pin + 1}'>{symbol}</g>\n")
   }
 
   beam = [0.0, beam_width].map(along => beam_left + vec2(along, -beam_depth / 2.0))
-  names = labels.place(mechanism, sketch, beam)
+  names = labels.place(mechanism, scene, beam)
   (first, last) = geometry.bounds(beam + [low, high] + names.flat_map(label => label.ends()))
   Drawing {
     body: "{inked(Html.join(layers))}{names.map(label => label.svg())}",
@@ -59,7 +61,7 @@ fn shaded(link: Size, shade: Color, shape: Html) -> Html {
 
 fn fixed_link(mechanism: Mechanism, sketch: Sketch, left: Vec, width: F64) -> Html {
   pedestals =
-    mechanism.links[mechanism.fixed].pins.map(pin => pedestal(sketch.positions[pin], left.y))
+    mechanism.links[mechanism.fixed].pins.map(pin => pedestal(sketch.scene.positions[pin], left.y))
   hatching = svg.hatching(left - vec2(0.0, beam_depth), width)
   beam: Html = "<path d='M{xy(left)}h{svg.number(width)}v{beam_depth}h{svg.number(-width)}Z'/>"
   shaded(mechanism.fixed, sketch.shades[mechanism.fixed], "{pedestals}{beam}{hatching}")

@@ -5,7 +5,8 @@ import vectors { vec2 }
 import ./figure { Form }
 import ./geometry { Vec }
 import ./mechanism { Mechanism }
-import ./sketch { Sketch, lettering_size }
+import ./scene { Scene }
+import ./sketch { lettering_size }
 import ./svg { number }
 import ./visibility { View }
 
@@ -20,15 +21,15 @@ pub data Label { text: Text, center: Vec, axis: Vec, size: F64, is_pin: Bool, dr
 data Obstacle { outline: List<Vec>, margin: F64, weight: F64, link: Int? = none }
 
 // There's a label for each link, then one for each ram, and then one for each pin.
-pub fn place(mechanism: Mechanism, sketch: Sketch, beam: [Vec]) -> List<Label> {
-  pile = sketch.pile(mechanism)
-  var labels = List<Label>(), obstacles = obstacles_in(mechanism, sketch)
+pub fn place(mechanism: Mechanism, scene: Scene, beam: [Vec]) -> List<Label> {
+  pile = scene.pile(mechanism)
+  var labels = List<Label>(), obstacles = obstacles_in(mechanism, scene)
   for index, link in mechanism.links {
-    shape = sketch.figure.shapes[index]
+    shape = scene.figure.shapes[index]
     outlines: List<List<Vec>> = if shape.form is :ground {
       [copy beam]
     } else {
-      shape.outlines(sketch.positions)
+      shape.outlines(scene.positions)
     }
 
     var places = outlines.flat_map(outline => places_on(outline, link.name))
@@ -38,35 +39,35 @@ pub fn place(mechanism: Mechanism, sketch: Sketch, beam: [Vec]) -> List<Label> {
 
   for index, ram in mechanism.rams {
     // A name keeps clear of the pivots at a bar's ends, and a barrel has none.
-    (start, end) = sketch.figure.rams[index].barrel_ends(sketch.positions)
+    (start, end) = scene.figure.rams[index].barrel_ends(scene.positions)
     spare = (end - start).normalize_or_zero() * (pivot_clearance - barrel_padding)
     places = places_on([start - spare, end + spare], ram.name)
     labels.push(take_clearest(places, mechanism.links.size + index, edit obstacles))
   }
 
   for pin, name in mechanism.pin_names {
-    labels.push(take_clearest(places_around(sketch.positions[pin], name), none, edit obstacles))
+    labels.push(take_clearest(places_around(scene.positions[pin], name), none, edit obstacles))
   }
 
   labels
 }
 
-fn obstacles_in(mechanism: Mechanism, sketch: Sketch) -> List<Obstacle> {
+fn obstacles_in(mechanism: Mechanism, scene: Scene) -> List<Obstacle> {
   var obstacles = List<Obstacle>()
-  for link, shape in sketch.figure.shapes {
-    for outline in sketch.outlines(link) {
+  for link, shape in scene.figure.shapes {
+    for outline in scene.outlines(link) {
       obstacles.push(Obstacle { outline, margin: shape.form.margin + 8.0, weight: 1.0, link })
     }
   }
 
-  for index, ram in sketch.figure.rams {
+  for index, ram in scene.figure.rams {
     link = mechanism.links.size + index
-    for outline in ram.outlines(sketch.positions) {
+    for outline in ram.outlines(scene.positions) {
       obstacles.push(Obstacle { outline, margin: 8.0, weight: 3.0, link })
     }
   }
 
-  for at in sketch.positions[..mechanism.pin_names.size] {
+  for at in scene.positions[..mechanism.pin_names.size] {
     obstacles.push(Obstacle { outline: [at], margin: pivot_clearance, weight: 6.0 })
   }
 

@@ -49,8 +49,8 @@ fn compose(mechanism: Mechanism, found: Rigidity, plan: Sketch) -> Text {
   page.add_key(has_rams: not mechanism.rams.is_empty())
   page.add_rule()
   for finding in summary.findings { page.add_finding(finding, plan.shades) }
-  if plan.overlaps(mechanism) is some(finding) { page.add_finding(finding, plan.shades) }
-  if plan.hidden_links(mechanism) is some(finding) { page.add_finding(finding, plan.shades) }
+  if plan.scene.overlaps(mechanism) is some(finding) { page.add_finding(finding, plan.shades) }
+  if plan.scene.hidden_links(mechanism) is some(finding) { page.add_finding(finding, plan.shades) }
   page.add_rule()
   for sentence in report.caveat { page.add_text(sentence, :note) }
   page.add_text(

@@ -4,6 +4,7 @@ import ./figure { Figure }
 import ./paints { Coloring, Paint }
 import ./pose { Point }
 import ./samples { large_mechanism, pinned, random_colorings, random_mechanism, with_random_rams }
+import ./scene { Scene }
 import ./sheet_reader { DrawnLink, Reading, read_sheet, without_fills }
 import ./velocity_model as model
 import ./layout
@@ -25,9 +26,9 @@ fn scattered_sheet(mechanism: Mechanism, seed: Int) -> Text {
   var rng = random.new(seed)
   side = rng.between(150, 700)
   wanted = List.filled_by(figure.node_count, _ => Point { x: rng.below(side), y: rng.below(side) })
+  positions = pose.choose(mechanism, found, wanted, edit rng).map(layout.position_of)
   compose(mechanism, found, Sketch {
-    figure,
-    positions: pose.choose(mechanism, found, wanted, edit rng).map(layout.position_of),
+    scene: Scene { figure, positions },
     shades: shades.of_links(found.pieces, mechanism.links.size, mechanism.colorings),
   })
 }
