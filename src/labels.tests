@@ -1,3 +1,4 @@
+import ./crowding
 import ./listing
 import ./rigidity
 import ./samples { pinned }
@@ -41,7 +42,7 @@ test "a loader with rams has no crossed links or rams, and nothing crosses a nam
     + mechanism.rams.map(ram => [ram.pins.map(pin => scene.positions[pin])])
   all = outlines.join([])
   expect all.all(a => all.all(b => not geometry.sides_cross(a, b)))
-  expect scene.overlaps(mechanism) is none
+  expect crowding.warnings(mechanism, scene).is_empty()
 
   expect labels.map(label => label.text)
     == (mechanism.links + mechanism.rams).map(link => link.name) + mechanism.pin_names

@@ -3,7 +3,6 @@ import vectors { vec2 }
 import ./figure { Figure }
 import ./geometry { Vec }
 import ./mechanism { Mechanism }
-import ./report { Finding }
 import ./visibility { Patch, Pile }
 
 pub const pivot_radius = 7.5
@@ -46,7 +45,7 @@ fn Scene.steel_of(self, link: Size) -> (List<List<Vec>>, F64) {
   (shape.nodes.map(pin => pedestal_under(@positions[pin], level)), 0.0)
 }
 
-fn pin_radii(mechanism: Mechanism) -> List<F64> {
+pub fn pin_radii(mechanism: Mechanism) -> List<F64> {
   links_at = mechanism.with_rams_held().links_by_pin()
   links_at.map(links => if links.size > 1 { pivot_radius } else { hole_radius })
 }
@@ -65,32 +64,23 @@ pub fn Scene.pile(self, mechanism: Mechanism) -> Pile {
   pile
 }
 
-// A crowded sketch may hide a link altogether. Nothing reaches the fixed link's beam.
-pub fn Scene.hidden_links(self, mechanism: Mechanism) -> Finding? {
+// The links that are wholly behind others. Nothing reaches the fixed link's beam.
+pub fn Scene.hidden_links(self, mechanism: Mechanism) -> List<Size> {
   pile = @pile(mechanism)
-  hidden = @figure.stack.filter(link => pile.view_of(link).is_hidden()).sorted()
-  if hidden.is_empty() { return none }
-  names = report.names_of(mechanism, hidden)
-  Finding { heading: "Hidden", detail: "{names} (behind other parts in the sketch)" }
+  @figure.stack.filter(link => pile.view_of(link).is_hidden()).sorted()
 }
 
-// In a crowded sketch, a pin may be drawn over a link or a ram that it doesn't join, and look like
-// a joint.
-pub fn Scene.overlaps(self, mechanism: Mechanism) -> Finding? {
-  held = mechanism.with_rams_held()
-  radii = pin_radii(mechanism)
-  var notes = List<Text>()
-  for index, link in held.links {
-    (outlines, margin) = @steel_of(index)
-    for pin, name in mechanism.pin_names {
-      if link.pins.has(pin) { continue }
-      reach = margin + radii[pin] + outline_width
-      if outlines.any(outline => geometry.clearance(outline, @positions[pin]) < reach) {
-        notes.push("{name} over {report.name_of(link)}")
-      }
+// The pins that are drawn over a link or a ram, but aren't among its own.
+pub fn Scene.pins_over(self, link: Size, own_pins: [Size], radii: [F64]) -> List<Size> {
+  (outlines, margin) = @steel_of(link)
+  var pins = List<Size>()
+  for pin, radius in radii {
+    if own_pins.has(pin) { continue }
+    reach = margin + radius + outline_width
+    if outlines.any(outline => geometry.clearance(outline, @positions[pin]) < reach) {
+      pins.push(pin)
     }
   }
 
-  if notes.is_empty() { return none }
-  Finding { heading: "Not joints", detail: "{notes.join(", ")} (these only overlap in the sketch)" }
+  pins
 }

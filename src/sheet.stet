@@ -3,6 +3,7 @@ import colors { Color }
 import markup
 import vectors { vec2 }
 import unicode/wrapping
+import ./crowding
 import ./drawing { Drawing }
 import ./figure { Shape }
 import ./mechanism { Mechanism }
@@ -48,9 +49,10 @@ fn compose(mechanism: Mechanism, found: Rigidity, plan: Sketch) -> Text {
   page.add_drawing(picture)
   page.add_key(has_rams: not mechanism.rams.is_empty())
   page.add_rule()
-  for finding in summary.findings { page.add_finding(finding, plan.shades) }
-  if plan.scene.overlaps(mechanism) is some(finding) { page.add_finding(finding, plan.shades) }
-  if plan.scene.hidden_links(mechanism) is some(finding) { page.add_finding(finding, plan.shades) }
+  for finding in summary.findings + crowding.warnings(mechanism, plan.scene) {
+    page.add_finding(finding, plan.shades)
+  }
+
   page.add_rule()
   for sentence in report.caveat { page.add_text(sentence, :note) }
   page.add_text(

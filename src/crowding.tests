@@ -1,10 +1,13 @@
+import vectors { vec2 }
+import ./figure { Figure }
+import ./geometry { Vec }
 import ./samples { pinned }
 
 // A four-bar whose pin B has been put somewhere by hand.
 fn overlaps_with_b_at(x: F64, y: F64) -> Text? {
   mechanism = pinned(samples.four_bar)
   positions: List<Vec> = [vec2(0.0, 0.0), vec2(300.0, 100.0), vec2(x, y), vec2(300.0, 300.0)]
-  Scene { figure: Figure.of(mechanism), positions }.overlaps(mechanism)?.detail
+  not_joints(mechanism, Scene { figure: Figure.of(mechanism), positions })?.detail
 }
 
 test "a pin that's drawn over another bar or a pedestal is pointed out" {
@@ -27,6 +30,6 @@ test "a pin is over a tall pedestal at its wide foot, but not at the same offset
       vec2(300.0, 300.0),
     ]
     scene = Scene { figure: Figure.of(mechanism), positions }
-    expect (scene.overlaps(mechanism)?.detail else "none") == expected
+    expect (not_joints(mechanism, scene)?.detail else "none") == expected
   }
 }
