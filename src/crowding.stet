@@ -1,7 +1,7 @@
 // The rows that a sheet has and the report doesn't. They warn of where a crowded picture misleads.
 import ./mechanism { Mechanism }
 import ./report { Finding }
-import ./scene { Scene, pin_radii }
+import ./scene { Scene }
 
 pub fn warnings(mechanism: Mechanism, scene: Scene) -> List<Finding> {
   [not_joints(mechanism, scene), hidden(mechanism, scene)].filter_map(row => row)
@@ -9,10 +9,9 @@ pub fn warnings(mechanism: Mechanism, scene: Scene) -> List<Finding> {
 
 // A pin that's drawn over a link or a ram looks as if it joins it.
 fn not_joints(mechanism: Mechanism, scene: Scene) -> Finding? {
-  radii = pin_radii(mechanism)
   var notes = List<Text>()
   for index, link in mechanism.links + mechanism.rams {
-    for pin in scene.pins_over(index, link.pins, radii) {
+    for pin in scene.pins_over(index, link.pins) {
       notes.push("{mechanism.pin_names[pin]} over {report.name_of(link)}")
     }
   }

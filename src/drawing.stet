@@ -2,13 +2,13 @@
 import colors { Color }
 import markup
 import vectors { vec2 }
-import ./figure { Shape }
+import ./figure { PinForm, Shape }
 import ./geometry { Vec }
 import ./labels
 import ./mechanism { Mechanism }
 import ./ram_shape { RamShape }
 import ./rigidity { Rigidity }
-import ./scene { hole_radius, outline_width, pedestal_under, pivot_radius }
+import ./scene { outline_width, pedestal_under }
 import ./sketch { Sketch }
 import ./svg { ink, xy }
 
@@ -35,9 +35,8 @@ pub fn Drawing.of(mechanism: Mechanism, found: Rigidity, sketch: Sketch) -> Draw
     layers.push("<g id='ram-{index + 1}'>{ram(shape, scene.positions)}</g>\n")
   }
 
-  for pin, links in mechanism.with_rams_held().links_by_pin() {
-    symbol = if links.size > 1 { pivot(scene.positions[pin]) } else { hole(scene.positions[pin]) }
-    layers.push("<g id='pin-{pin + 1}'>{symbol}</g>\n")
+  for pin, form in scene.figure.pins {
+    layers.push("<g id='pin-{pin + 1}'>{pin_symbol(form, scene.positions[pin])}</g>\n")
   }
 
   beam = [0.0, beam_width].map(along => beam_left + vec2(along, -beam_depth / 2.0))
@@ -94,8 +93,10 @@ fn polygon(corners: [Vec], fill: Str) -> Html {
   "<path d='M{corners.map(xy).join("L")}Z' fill='{fill}'/>"
 }
 
-pub fn pivot(at: Vec) -> Html {
-  "{svg.circle(at, pivot_radius, "white")}{svg.circle(at, 2.0, ink)}"
+pub fn pin_symbol(form: PinForm, at: Vec) -> Html {
+  ring = svg.circle(at, form.radius, "white")
+  match form {
+    :pivot => "{ring}{svg.circle(at, 2.0, ink)}"
+    :hole => ring
+  }
 }
-
-pub fn hole(at: Vec) -> Html { svg.circle(at, hole_radius, "white") }

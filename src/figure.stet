@@ -1,4 +1,4 @@
-// Decides what each link looks like, before anything has a position.
+// Decides what each link, ram and pin looks like, before anything has a position.
 import ./geometry { Vec }
 import ./mechanism { Mechanism }
 import ./ram_shape { RamShape }
@@ -8,6 +8,12 @@ pub table Form | margin: F64 {
   ground       | 16.0
   bar          | 13.0
   plate        | 18.0
+}
+
+// A pin is a pivot if it joins anything, even just a ram to a link.
+pub table PinForm | radius: F64 {
+  pivot           | 7.5
+  hole            | 4.5
 }
 
 // A bar runs through its nodes in order, and a plate surrounds them.
@@ -25,7 +31,13 @@ pub fn Shape.outlines(self, positions: [Vec]) -> List<List<Vec>> {
 
 // The nodes are the pins, followed by the corners that only the drawing has. There's a shape for
 // each link, and `stack` has the moving links in the order that they're painted.
-pub data Figure { node_count: Size, shapes: List<Shape>, stack: List<Size>, rams: List<RamShape> }
+pub data Figure {
+  node_count: Size,
+  shapes: List<Shape>,
+  stack: List<Size>,
+  rams: List<RamShape>,
+  pins: List<PinForm>,
+}
 
 pub fn Figure.of(mechanism: Mechanism) -> Figure {
   var figure = Figure {
@@ -33,6 +45,7 @@ pub fn Figure.of(mechanism: Mechanism) -> Figure {
     shapes: [],
     stack: [],
     rams: ram_shape.shapes_of(mechanism),
+    pins: pin_forms(mechanism),
   }
 
   for index, link in mechanism.links {
@@ -46,6 +59,12 @@ pub fn Figure.of(mechanism: Mechanism) -> Figure {
   shapes = figure.shapes
   figure.stack.sort_by(link => (shapes[link].form is :bar, -shapes[link].nodes.size))
   figure
+}
+
+fn pin_forms(mechanism: Mechanism) -> List<PinForm> {
+  mechanism.with_rams_held()
+    .links_by_pin()
+    .map(links => if links.size > 1 { :pivot } else { :hole })
 }
 
 // A link gets an extra corner if its pins alone would leave nothing to see.

@@ -12,3 +12,7 @@ test "a link that another would hide bends or sticks out" {
   expect Figure.of(pinned("A AB ABC ABC")).shapes[1..].map(shape => shape.nodes)
     == [[0, 3, 1], [0, 1, 2], [0, 1, 2, 4]]
 }
+
+test "a pin is a pivot if a second link or a ram is on it, and is otherwise a hole" {
+  expect Figure.of(pinned("AM ANT M-N")).pins == [:pivot, :pivot, :pivot, :hole]
+}

@@ -5,8 +5,6 @@ import ./geometry { Vec }
 import ./mechanism { Mechanism }
 import ./visibility { Patch, Pile }
 
-pub const pivot_radius = 7.5
-pub const hole_radius = 4.5
 pub const outline_width = 1.6
 
 pub data Scene { figure: Figure, positions: List<Vec> }
@@ -45,11 +43,6 @@ fn Scene.steel_of(self, link: Size) -> (List<List<Vec>>, F64) {
   (shape.nodes.map(pin => pedestal_under(@positions[pin], level)), 0.0)
 }
 
-pub fn pin_radii(mechanism: Mechanism) -> List<F64> {
-  links_at = mechanism.with_rams_held().links_by_pin()
-  links_at.map(links => if links.size > 1 { pivot_radius } else { hole_radius })
-}
-
 pub fn Scene.patches_of(self, link: Size) -> List<Patch> {
   (outlines, margin) = @steel_of(link)
   outlines.map(outline => Patch(outline, margin))
@@ -60,7 +53,7 @@ pub fn Scene.pile(self, mechanism: Mechanism) -> Pile {
   var pile = Pile { links: Map(), on_top: [], edge: outline_width / 2.0 }
   for link in [mechanism.fixed] + @figure.stack { pile.links[link] = @patches_of(link) }
   for ram in 0..mechanism.rams.size { pile.on_top += @patches_of(mechanism.links.size + ram) }
-  for pin, radius in pin_radii(mechanism) { pile.on_top.push(Patch([@positions[pin]], radius)) }
+  for pin, form in @figure.pins { pile.on_top.push(Patch([@positions[pin]], form.radius)) }
   pile
 }
 
@@ -71,12 +64,12 @@ pub fn Scene.hidden_links(self, mechanism: Mechanism) -> List<Size> {
 }
 
 // The pins that are drawn over a link or a ram, but aren't among its own.
-pub fn Scene.pins_over(self, link: Size, own_pins: [Size], radii: [F64]) -> List<Size> {
+pub fn Scene.pins_over(self, link: Size, own_pins: [Size]) -> List<Size> {
   (outlines, margin) = @steel_of(link)
   var pins = List<Size>()
-  for pin, radius in radii {
+  for pin, form in @figure.pins {
     if own_pins.has(pin) { continue }
-    reach = margin + radius + outline_width
+    reach = margin + form.radius + outline_width
     if outlines.any(outline => geometry.clearance(outline, @positions[pin]) < reach) {
       pins.push(pin)
     }

@@ -106,8 +106,8 @@ fn Page.add_key(edit self, has_rams: Bool) {
   ground = middle + step * 2.0
   surplus = middle + step * 3.0
   var symbols: List<Html> = [
-    drawing.pivot(middle),
-    drawing.hole(middle + step),
+    drawing.pin_symbol(:pivot, middle),
+    drawing.pin_symbol(:hole, middle + step),
     drawing.pedestal(ground + vec2(0.0, 12.0), ground.y - 4.0),
     svg.hatching(ground - vec2(14.0, 4.0), 20.0),
     drawing.link_outline(
