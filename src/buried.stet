@@ -2,34 +2,32 @@
 // they are, so it comes after the layout, and moves nothing that's already placed.
 import math { tau }
 import ./geometry { Vec }
-import ./mechanism { Mechanism }
 import ./scene { Scene }
 import ./visibility { Patch, Pile }
 
 const corner_clearance = 40.0  // from all else that's painted
 
-pub fn uncover_plates(edit scene: Scene, mechanism: Mechanism, bar_length: F64) {
+pub fn uncover_plates(edit scene: Scene, bar_length: F64) {
   spec placed = (old scene).positions
   claim scene.positions.size >= placed.size
     and identical(scene.positions[..placed.size], placed[..])
 
-  var pile = scene.pile(mechanism)
+  var pile = scene.pile()
 
   // A plate that grows can only hide those beneath it, so they come later.
   for link in scene.figure.stack.reversed() {
-    shape = scene.figure.shapes[link]
-    if shape.form is not :plate or pile.view_of(link).is_plain() { continue }
+    if scene.figure.shapes[link].form is not :plate or pile.view_of(link).is_plain() { continue }
 
-    [hull] = scene.outlines(link) else panic("a plate has one outline")
-    places = free_corners(hull, scene.positions, pile, bar_length)
+    [plate] = pile.links[link] else panic("a plate is one patch")
+    places = free_corners(plate.outline, scene.positions, pile, bar_length)
     corner = places.first_where(place => {
-      pile.view_as(link, [Patch(stretched(hull, place), shape.form.margin)]).is_plain()
+      pile.view_as(link, [Patch(stretched(plate.outline, place), plate.margin)]).is_plain()
     }) else continue
 
     scene.figure.shapes[link].nodes.push(scene.figure.node_count)
     scene.figure.node_count += 1
     scene.positions.push(corner)
-    pile.links[link] = scene.patches_of(link)
+    pile.links[link] = scene.patches_of(:link(link))
   }
 }
 

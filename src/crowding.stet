@@ -10,9 +10,9 @@ pub fn warnings(mechanism: Mechanism, scene: Scene) -> List<Finding> {
 // A pin that's drawn over a link or a ram looks as if it joins it.
 fn not_joints(mechanism: Mechanism, scene: Scene) -> Finding? {
   var notes = List<Text>()
-  for index, link in mechanism.links + mechanism.rams {
-    for pin in scene.pins_over(index, link.pins) {
-      notes.push("{mechanism.pin_names[pin]} over {report.name_of(link)}")
+  for (member, listed) in mechanism.members() {
+    for pin in scene.pins_over(member, listed.pins) {
+      notes.push("{mechanism.pin_names[pin]} over {report.name_of(listed)}")
     }
   }
 
@@ -21,7 +21,7 @@ fn not_joints(mechanism: Mechanism, scene: Scene) -> Finding? {
 }
 
 fn hidden(mechanism: Mechanism, scene: Scene) -> Finding? {
-  links = scene.hidden_links(mechanism)
+  links = scene.hidden_links()
   if links.is_empty() { return none }
   names = report.names_of(mechanism, links)
   Finding { heading: "Hidden", detail: "{names} (behind other parts in the sketch)" }

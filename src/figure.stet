@@ -34,6 +34,7 @@ pub fn Shape.outlines(self, positions: [Vec]) -> List<List<Vec>> {
 pub data Figure {
   node_count: Size,
   shapes: List<Shape>,
+  fixed: Size,
   stack: List<Size>,
   rams: List<RamShape>,
   pins: List<PinForm>,
@@ -43,6 +44,7 @@ pub fn Figure.of(mechanism: Mechanism) -> Figure {
   var figure = Figure {
     node_count: mechanism.pin_names.size,
     shapes: [],
+    fixed: mechanism.fixed,
     stack: [],
     rams: ram_shape.shapes_of(mechanism),
     pins: pin_forms(mechanism),

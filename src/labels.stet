@@ -4,37 +4,35 @@ import math { tau }
 import vectors { vec2 }
 import ./figure { Form }
 import ./geometry { Vec }
-import ./mechanism { Mechanism }
+import ./mechanism { Mechanism, Member }
 import ./scene { Scene }
 import ./sketch { lettering_size }
 import ./svg { number }
-import ./visibility { View }
+import ./visibility { Patch, View }
 
 const pivot_clearance = 16.0
+const steel_clearance = 8.0
 const barrel_padding = 4.0
 const window_padding = 2.0
 
 // `axis` is the direction of the writing. `drawback` counts against a place even if it's clear.
 pub data Label { text: Text, center: Vec, axis: Vec, size: F64, is_pin: Bool, drawback: F64 }
 
-// Something that a label should stay `margin` away from. In `link`, rams come after the links.
-data Obstacle { outline: List<Vec>, margin: F64, weight: F64, link: Int? = none }
+// Something that a label should stay `margin` away from. It isn't in the way of its `owner`'s name.
+data Obstacle { outline: List<Vec>, margin: F64, weight: F64, owner: Member? = none }
 
 // There's a label for each link, then one for each ram, and then one for each pin.
 pub fn place(mechanism: Mechanism, scene: Scene, beam: [Vec]) -> List<Label> {
-  pile = scene.pile(mechanism)
+  pile = scene.pile()
   var labels = List<Label>(), obstacles = obstacles_in(mechanism, scene)
   for index, link in mechanism.links {
-    shape = scene.figure.shapes[index]
-    outlines: List<List<Vec>> = if shape.form is :ground {
-      [copy beam]
-    } else {
-      shape.outlines(scene.positions)
+    places = match scene.figure.shapes[index].form {
+      :ground => places_on(beam, link.name)
+      :bar => places_over(pile.links[index], link.name)
+      :plate => places_in_view(places_over(pile.links[index], link.name), pile.view_of(index))
     }
 
-    var places = outlines.flat_map(outline => places_on(outline, link.name))
-    if shape.form is :plate { places = places_in_view(places, pile.view_of(index)) }
-    labels.push(take_clearest(places, index, edit obstacles))
+    labels.push(take_clearest(places, :link(index), edit obstacles))
   }
 
   for index, ram in mechanism.rams {
@@ -42,7 +40,7 @@ pub fn place(mechanism: Mechanism, scene: Scene, beam: [Vec]) -> List<Label> {
     (start, end) = scene.figure.rams[index].barrel_ends(scene.positions)
     spare = (end - start).normalize_or_zero() * (pivot_clearance - barrel_padding)
     places = places_on([start - spare, end + spare], ram.name)
-    labels.push(take_clearest(places, mechanism.links.size + index, edit obstacles))
+    labels.push(take_clearest(places, :ram(index), edit obstacles))
   }
 
   for pin, name in mechanism.pin_names {
@@ -54,16 +52,11 @@ pub fn place(mechanism: Mechanism, scene: Scene, beam: [Vec]) -> List<Label> {
 
 fn obstacles_in(mechanism: Mechanism, scene: Scene) -> List<Obstacle> {
   var obstacles = List<Obstacle>()
-  for link, shape in scene.figure.shapes {
-    for outline in scene.outlines(link) {
-      obstacles.push(Obstacle { outline, margin: shape.form.margin + 8.0, weight: 1.0, link })
-    }
-  }
-
-  for index, ram in scene.figure.rams {
-    link = mechanism.links.size + index
-    for outline in ram.outlines(scene.positions) {
-      obstacles.push(Obstacle { outline, margin: 8.0, weight: 3.0, link })
+  for (owner, _) in mechanism.members() {
+    weight = if owner is :ram(_) { 3.0 } else { 1.0 }
+    for patch in patches_to_avoid(owner, scene) {
+      margin = patch.margin + steel_clearance
+      obstacles.push(Obstacle { outline: patch.outline, margin, weight, owner })
     }
   }
 
@@ -74,11 +67,20 @@ fn obstacles_in(mechanism: Mechanism, scene: Scene) -> List<Obstacle> {
   obstacles
 }
 
+// These are what a link or a ram covers, except that a pedestal counts as an upright post. So it's
+// as wide beside its pin, where that pin's name might go, as at its foot.
+fn patches_to_avoid(member: Member, scene: Scene) -> List<Patch> {
+  if member != :link(scene.figure.fixed) { return scene.patches_of(member) }
+  level = scene.ground_level()
+  tips = scene.figure.shapes[scene.figure.fixed].nodes.map(pin => scene.positions[pin])
+  tips.map(tip => Patch([tip, vec2(tip.x, level)], Form.ground.margin))
+}
+
 // The label that's chosen becomes an obstacle to later ones.
-fn take_clearest(places: [Label], own_link: Int?, edit obstacles: List<Obstacle>) -> Label {
+fn take_clearest(places: [Label], named: Member?, edit obstacles: List<Obstacle>) -> Label {
   (low, high) = geometry.bounds(places.flat_map(label => label.ends()))
   nearby = obstacles.filter(
-    obstacle => (own_link is none or obstacle.link != own_link)
+    obstacle => (named is none or obstacle.owner != named)
       and geometry.clearance(obstacle.outline, low.mix(high, 0.5))
         < obstacle.margin + (high - low).length() / 2.0
   )
@@ -93,6 +95,10 @@ fn Label.overlap(self, obstacle: Obstacle) -> F64 {
   obstacle.weight * [0.0, 0.17, 0.33, 0.5, 0.67, 0.83, 1.0].sum(along => {
     max(obstacle.margin - geometry.clearance(obstacle.outline, ends[0].mix(ends[1], along)), 0.0)
   })
+}
+
+fn places_over(patches: [Patch], text: Str) -> List<Label> {
+  patches.flat_map(patch => places_on(patch.outline, text))
 }
 
 // A link's name goes along a bar or level across a plate, and shrinks if there's no room.

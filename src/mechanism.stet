@@ -6,6 +6,9 @@ import ./paints { Coloring }
 pub data Link { name: Text, pins: List<Size> }
   where pins.size > 0 and every at, pin in pins { not pins[..at].has(pin) }
 
+// A link or a ram, by its number among those of its kind.
+pub type Member = link(Size) | ram(Size)
+
 // A ram is given as the bar that it's like when it's held. It floats everywhere but in the
 // mechanism that `with_rams_held` returns.
 pub data Mechanism {
@@ -106,6 +109,14 @@ pub fn Mechanism.joint_count(self) -> Int {
   var joints = 0
   for pin in 0..@pin_names.size { joints += @joints_at(pin) }
   joints
+}
+
+// The links and then the rams, each with its name and pins.
+pub fn Mechanism.members(self) -> List<(Member, Link)> {
+  var members = List<(Member, Link)>()
+  for index, link in @links { members.push((:link(index), link)) }
+  for index, ram in @rams { members.push((:ram(index), ram)) }
+  members
 }
 
 pub fn Mechanism.is_grounded(self, pin: Size) -> Bool { @links[@fixed].pins.has(pin) }

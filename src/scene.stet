@@ -2,7 +2,7 @@
 import vectors { vec2 }
 import ./figure { Figure }
 import ./geometry { Vec }
-import ./mechanism { Mechanism }
+import ./mechanism { Member }
 import ./visibility { Patch, Pile }
 
 pub const outline_width = 1.6
@@ -19,60 +19,55 @@ pub fn Scene.bounds(self) -> (Vec, Vec) {
 // The top of the beam that stands for the fixed link.
 pub fn Scene.ground_level(self) -> F64 { @bounds().0.y - 56.0 }
 
-// The lines and polygons that a link's steel surrounds. The fixed link's are its pedestals' axes.
-pub fn Scene.outlines(self, link: Size) -> List<List<Vec>> {
-  shape = @figure.shapes[link]
-  if shape.form is not :ground { return shape.outlines(@positions) }
-  level = @ground_level()
-  shape.nodes.map(pin => [@positions[pin], vec2(@positions[pin].x, level)])
-}
-
 // The triangle from a fixed pin down to the beam, counterclockwise.
 pub fn pedestal_under(pin: Vec, level: F64) -> List<Vec> {
   half_width = min((pin.y - level) * 0.6, 26.0)
   [pin, vec2(pin.x - half_width, level), vec2(pin.x + half_width, level)]
 }
 
-// A link as it's drawn: some convex outlines, and how far the steel reaches beyond them. The rams
-// are numbered after the links.
-fn Scene.steel_of(self, link: Size) -> (List<List<Vec>>, F64) {
-  shape = @figure.shapes.get(link)
-    else return (@figure.rams[link - @figure.shapes.size].outlines(@positions), 0.0)
-  if shape.form is not :ground { return (shape.outlines(@positions), shape.form.margin) }
-  level = @ground_level()
-  (shape.nodes.map(pin => pedestal_under(@positions[pin], level)), 0.0)
-}
-
-pub fn Scene.patches_of(self, link: Size) -> List<Patch> {
-  (outlines, margin) = @steel_of(link)
-  outlines.map(outline => Patch(outline, margin))
+// All that a link or a ram covers as it's drawn. For the fixed link, that's its pedestals.
+pub fn Scene.patches_of(self, member: Member) -> List<Patch> {
+  match member {
+    :link(link) if link == @figure.fixed => {
+      level = @ground_level()
+      @figure.shapes[link].nodes.map(pin => Patch(pedestal_under(@positions[pin], level), 0.0))
+    }
+    :link(link) => {
+      shape = @figure.shapes[link]
+      shape.outlines(@positions).map(outline => Patch(outline, shape.form.margin))
+    }
+    :ram(ram) => @figure.rams[ram].outlines(@positions).map(outline => Patch(outline, 0.0))
+  }
 }
 
 // All that's painted, but for the beam and the lettering.
-pub fn Scene.pile(self, mechanism: Mechanism) -> Pile {
+pub fn Scene.pile(self) -> Pile {
   var pile = Pile { links: Map(), on_top: [], edge: outline_width / 2.0 }
-  for link in [mechanism.fixed] + @figure.stack { pile.links[link] = @patches_of(link) }
-  for ram in 0..mechanism.rams.size { pile.on_top += @patches_of(mechanism.links.size + ram) }
+  for link in [@figure.fixed] + @figure.stack { pile.links[link] = @patches_of(:link(link)) }
+  for ram in 0..@figure.rams.size { pile.on_top += @patches_of(:ram(ram)) }
   for pin, form in @figure.pins { pile.on_top.push(Patch([@positions[pin]], form.radius)) }
   pile
 }
 
 // The links that are wholly behind others. Nothing reaches the fixed link's beam.
-pub fn Scene.hidden_links(self, mechanism: Mechanism) -> List<Size> {
-  pile = @pile(mechanism)
+pub fn Scene.hidden_links(self) -> List<Size> {
+  pile = @pile()
   @figure.stack.filter(link => pile.view_of(link).is_hidden()).sorted()
 }
 
-// The pins that are drawn over a link or a ram, but aren't among its own.
-pub fn Scene.pins_over(self, link: Size, own_pins: [Size]) -> List<Size> {
-  (outlines, margin) = @steel_of(link)
+// The pins that are drawn over a link or a ram, other than its own. It's enough that their outlines
+// touch.
+pub fn Scene.pins_over(self, member: Member, own_pins: [Size]) -> List<Size> {
+  patches = @patches_of(member)
   var pins = List<Size>()
   for pin, form in @figure.pins {
     if own_pins.has(pin) { continue }
-    reach = margin + form.radius + outline_width
-    if outlines.any(outline => geometry.clearance(outline, @positions[pin]) < reach) {
-      pins.push(pin)
-    }
+    is_over = patches.any(patch => {
+      geometry.clearance(patch.outline, @positions[pin])
+        < patch.margin + form.radius + outline_width
+    })
+
+    if is_over { pins.push(pin) }
   }
 
   pins

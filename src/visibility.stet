@@ -13,7 +13,7 @@ pub const plain_radius = 34.0
 const plain_outline = 100.0
 
 // All that's within `margin` of a convex outline. `low` and `high` are the corners of its box.
-pub type Patch { outline: List<Vec>, margin: F64, low: Vec, high: Vec }
+pub type Patch { pub readonly outline: List<Vec>, pub readonly margin: F64, low: Vec, high: Vec }
 
 pub fn Patch.new(take outline: List<Vec>, margin: F64) -> Patch {
   (low, high) = geometry.bounds(outline)
