@@ -12,8 +12,6 @@ import ./paints { Coloring, Paint }
 import ./rigidity
 import ./shades
 
-const pin_separators = ascii_set(" ,")
-
 pub type Problem =
   | not_utf8
   | unprintable
@@ -182,24 +180,24 @@ fn is_line_break(c: Char) -> Bool {
   c is '\r' | '\u{b}' | '\u{c}' | '\u{85}' | '\u{2028}' | '\u{2029}'
 }
 
-// Names are normalized, so that two spellings of an accent name one pin or link.
+// Two spellings of an accent name one pin or link.
+fn normalized(typed: Str) -> Text { unicode.nfc(typed) }
+
 fn Draft.add_line(edit self, words: [Text], line: Int) {
   keyword = words.first() else return
-  typed = words[1..].join(" ")
-  rest = unicode.nfc(typed)
+  rest = words[1..].join(" ")
 
   // Two names that differed by such a character would look the same. A title may need one for an
   // emoji.
   if keyword != "title" and words.any(has_invisible) { fail Problem.invisible }
 
   match keyword {
-    "link" | "ram" if stray_words(typed) is some(problem) => fail problem
-    "link" => @add_link(rest)
-    "ram" => @add_ram(rest, line)
-    "color" => @add_color(rest, line)
+    "link" => @add_link(name_and_pins(rest) else fail Problem.malformed_link)
+    "ram" => @add_ram(name_and_pins(rest) else fail Problem.malformed_ram, line)
+    "color" => @add_color(normalized(rest), line)
     "title" | "fixed" if rest.is_empty() => fail Problem.missing_name(keyword)
-    "title" if @title is none => @title = rest
-    "fixed" if @fixed is none => @fixed = FixedLine { name: rest, line }
+    "title" if @title is none => @title = normalized(rest)
+    "fixed" if @fixed is none => @fixed = FixedLine { name: normalized(rest), line }
     "title" | "fixed" => fail Problem.repeated_keyword(keyword)
     else => fail Problem.unknown_keyword(keyword)
   }
@@ -207,23 +205,42 @@ fn Draft.add_line(edit self, words: [Text], line: Int) {
 
 fn has_invisible(word: Str) -> Bool { word.chars.any(c => unicode.is_default_ignorable(c)) }
 
-// Looks for signs that some words weren't meant as pins. If there's one, nothing else on the line
-// is worth judging.
-fn stray_words(link: Str) -> Problem? {
-  after_name = try link.cut(':').1
-  if after_name.split_in(pin_separators).first_where(pin => pin.has('#')) is some(pin) {
-    return :pin_like_comment(pin)
-  }
+// What follows the keyword on a link's or a ram's line.
+data NameAndPins { name: Text, pin_names: List<Text> }
+
+// Returns none unless there's a name, one colon and some pins. But first it fails at any sign that
+// some words weren't meant as pins, since nothing else on such a line is worth judging.
+fn name_and_pins(typed: Str) -> NameAndPins? {
+  (before_colon, some(after_colon)) = typed.cut(':') else return none
+  check_no_comment(after_colon)
 
   // A second colon has a message of its own, unless a remark began before it.
-  between_commas =
-    after_name.cut(':').0.split(',').map(part => part.words().list()).filter(pins => pins.size > 0)
-  if between_commas.join([]).first_where(pin => not begins_like_pin(pin)) is some(pin) {
-    return :pin_like_remark(pin)
+  (listed, after_second_colon) = after_colon.cut(':')
+  pins = read_pins(listed)
+  name = before_colon.trim()
+  if name.is_empty() or pins.is_empty() or after_second_colon is not none { return none }
+  NameAndPins { name: normalized(name), pin_names: pins.map(normalized) }
+}
+
+// A real comment is gone by now, so any # that's left is one that touches a word.
+fn check_no_comment(text: Str) {
+  word = words_between_commas(text).join([]).first_where(word => word.has('#')) else return
+  fail Problem.pin_like_comment(word)
+}
+
+fn read_pins(text: Str) -> List<Str> {
+  groups = words_between_commas(text)
+  pins = groups.join([])
+  if pins.first_where(pin => not begins_like_pin(pin)) is some(pin) {
+    fail Problem.pin_like_remark(pin)
   }
 
-  is_mixed = between_commas.size > 1 and between_commas.any(pins => pins.size > 1)
-  if is_mixed { :mixed_separators } else { none }
+  if groups.size > 1 and groups.any(group => group.size > 1) { fail Problem.mixed_separators }
+  pins
+}
+
+fn words_between_commas(text: Str) -> List<List<Str>> {
+  text.split(',').map(part => part.words().list()).filter(words => words.size > 0)
 }
 
 // Not every alphabet's digits are decimal ones to Unicode.
@@ -233,14 +250,6 @@ fn begins_like_pin(word: Str) -> Bool {
       or unicode.category(c) is :decimal_number | :letter_number | :other_number)
 }
 
-fn name_and_pins(text: Str) -> (Str, List<Str>)? {
-  (before, some(after)) = text.cut(':') else return none
-  name = before.trim()
-  pin_names = after.split_in(pin_separators).filter(pin => not pin.is_empty())
-  if name.is_empty() or pin_names.is_empty() or after.has(':') { return none }
-  (name, pin_names)
-}
-
 fn Draft.check_unused(self, name: Str) {
   if @links.any(link => link.name == name) { fail Problem.repeated_link(name) }
   if @rams.first_where(ram => ram.name == name) is some(ram) {
@@ -248,26 +257,25 @@ fn Draft.check_unused(self, name: Str) {
   }
 }
 
-fn Draft.add_link(edit self, text: Str) {
-  (name, pin_names) = name_and_pins(text) else fail Problem.malformed_link
-  @check_unused(name)
+fn Draft.add_link(edit self, link: NameAndPins) {
+  @check_unused(link.name)
 
   var pins = List<Size>()
-  for pin_name in pin_names {
+  for pin_name in link.pin_names {
     next = @pin_numbers.size
     pin = @pin_numbers.get_or_insert(pin_name, next)
     if pins.has(pin) { fail Problem.repeated_pin(pin_name) }
     pins.push(pin)
   }
 
-  @links.push(Link { name, pins })
+  @links.push(Link { name: link.name, pins })
 }
 
-fn Draft.add_ram(edit self, text: Str, line: Int) {
-  some((name, [a, b])) = name_and_pins(text) else fail Problem.malformed_ram
+fn Draft.add_ram(edit self, ram: NameAndPins, line: Int) {
+  [a, b] = ram.pin_names else fail Problem.malformed_ram
   if a == b { fail Problem.malformed_ram }
-  @check_unused(name)
-  @rams.push(RamLine { name, pin_names: [a, b], line })
+  @check_unused(ram.name)
+  @rams.push(RamLine { name: ram.name, pin_names: ram.pin_names, line })
 }
 
 fn Draft.pinned(self, ram: RamLine) -> Link {

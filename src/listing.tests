@@ -270,3 +270,13 @@ test "a title keeps each character that's printable or invisible, except the dir
     }
   }
 }
+
+test "of several mistakes in a line's pins, the one that explains the others is given" {
+  (pins, start) = each(
+    ("M, front pin (steel) note: long", "'(steel)' can't be a pin, since "),
+    ("M, front pin note: long", "a pin's name is one word"),
+    ("M N: (steel), front pin", "expected a name, one colon and "),
+    ("M // note: #2:1", "'#2:1' can't be a pin, and a comment "),
+  )
+  expect refusal_with("{each("link", "ram")} lift: {pins}").starts_with("line 3: {start}")
+}
