@@ -156,19 +156,22 @@ fn words_of(line: [u8]) -> List<Text> {
   var words = List<Text>()
   for word in unicode.words(text) {
     if word == "#" or (words.is_empty() and word.starts_with("#")) { break }
-    in_title = words.first() is some("title")
-    if not word.chars.all(c => unicode.is_printable(c) or (in_title and is_safe_invisible(c))) {
-      fail Problem.unprintable
-    }
-
     words.push(word)
   }
 
   words
 }
 
-// Emoji and the spelling of some languages need joiners and the like. A direction control could
-// reorder the text that follows it.
+// Two names that differed by an invisible character would look the same, so only a title may have
+// one. Emoji and the spelling of some languages need joiners and the like.
+fn check_characters(words: [Text], is_title: Bool) {
+  var judged = words.join("").char_list()
+  if is_title { judged.retain(c => not is_safe_invisible(c)) }
+  if not judged.all(c => unicode.is_printable(c)) { fail Problem.unprintable }
+  if judged.any(c => unicode.is_default_ignorable(c)) { fail Problem.invisible }
+}
+
+// A direction control isn't safe, since it could reorder the text that follows it.
 fn is_safe_invisible(c: Char) -> Bool {
   if c is '\u{202a}'..='\u{202e}' | '\u{2066}'..='\u{2069}' { return false }
   unicode.is_default_ignorable(c) or unicode.category(c) is :format
@@ -185,11 +188,8 @@ fn normalized(typed: Str) -> Text { unicode.nfc(typed) }
 
 fn Draft.add_line(edit self, words: [Text], line: Int) {
   keyword = words.first() else return
+  check_characters(words, is_title: keyword == "title")
   rest = words[1..].join(" ")
-
-  // Two names that differed by such a character would look the same. A title may need one for an
-  // emoji.
-  if keyword != "title" and words.any(has_invisible) { fail Problem.invisible }
 
   match keyword {
     "link" => @add_link(name_and_pins(rest) else fail Problem.malformed_link)
@@ -202,8 +202,6 @@ fn Draft.add_line(edit self, words: [Text], line: Int) {
     else => fail Problem.unknown_keyword(keyword)
   }
 }
-
-fn has_invisible(word: Str) -> Bool { word.chars.any(c => unicode.is_default_ignorable(c)) }
 
 // What follows the keyword on a link's or a ram's line.
 data NameAndPins { name: Text, pin_names: List<Text> }
