@@ -8,86 +8,14 @@
 //     fixed post
 import unicode
 import ./mechanism { Link, Mechanism }
-import ./paints { Coloring, Paint }
-import ./rigidity
-import ./shades
-
-pub type Problem =
-  | not_utf8
-  | unprintable
-  | invisible
-  | unusual_line_break
-  | unknown_keyword(Text)
-  | missing_name(Text)
-  | repeated_keyword(Text)
-  | malformed_link
-  | malformed_ram
-  | malformed_color
-  | repeated_link(Text)
-  | repeated_ram(Text, line: Int)
-  | repeated_pin(Text)
-  | repeated_color(Text, line: Int)
-  | pin_like_comment(Text)
-  | pin_like_remark(Text)
-  | mixed_separators
-  | pin_on_no_link(Text)
-  | unknown_link(Text)
-  | unknown_color(Text)
-  | fixed_ram(Text)
-  | colored_ram(Text)
-  | moves_against(Text, earlier: ColorLine)
-  | locked_to(Text, earlier: ColorLine)
-  | no_links
-  | nothing_fixed
-
-// `line` is none if the mistake is in the list as a whole.
-pub data Mistake { line: Int?, problem: Problem }
-
-pub fn Mistake.message(self) -> Text {
-  reason: Text = match @problem {
-    :not_utf8 => "this isn't UTF-8 text"
-    :unprintable => "there's a character here that can't be printed"
-    :invisible => "there's a character here that can't be seen"
-    :unusual_line_break => "there's an unusual line break here: end each line with LF or CR LF"
-    :unknown_keyword(word) =>
-      "expected 'link', 'ram', 'color', 'fixed' or 'title', but found '{word}'"
-    :missing_name(keyword) => "'{keyword}' needs a name after it"
-    :repeated_keyword(keyword) => "there can be only one '{keyword}' line"
-    :malformed_link => "expected a name, one colon and some pins, as in 'link crank: A B'"
-    :malformed_ram => "expected a name, one colon and two different pins, as in 'ram lift: K L'"
-    :malformed_color => "expected a name, one colon and one color, as in 'color bucket: pink'"
-    :repeated_link(name) => "there's already a link called '{name}'"
-    :repeated_ram(name, line) => "there's already a ram called '{name}', on line {line}"
-    :repeated_pin(name) => "pin '{name}' is on this link twice"
-    :repeated_color(name, line) => "there's already a color for '{name}', on line {line}"
-    :pin_like_comment(name) =>
-      "'{name}' can't be a pin, and a comment needs a space before and after its #"
-    :pin_like_remark(name) => "'{name}' can't be a pin, since a pin begins with a letter or digit: begin a comment with a # that has a space before and after it"
-    :mixed_separators =>
-      "a pin's name is one word: put commas between all the pins, or between none"
-    :pin_on_no_link(name) => "this ram's pin '{name}' isn't on any link"
-    :unknown_link(name) => "there's no link called '{name}'"
-    :unknown_color(word) =>
-      "'{word}' isn't one of the colors: {Paint.all.map(paint => paint.name).join(", ")}"
-    :fixed_ram(name) => "'{name}' is a ram, and only a link can be fixed"
-    :colored_ram(name) => "'{name}' is a ram, and only a link can be colored"
-    :moves_against(name, other) => "'{name}' can move relative to '{other.name}', which is {other.paint.name} on line {other.line}, so it needs another color"
-    :locked_to(name, other) => "'{name}' is locked to '{other.name}', which is {other.paint.name} on line {other.line}, so it can't have another color"
-    :no_links => "there are no links: list each as in 'link crank: A B'"
-    :nothing_fixed => "no link is fixed to the frame: name one as in 'fixed toolbar'"
-  }
-
-  if @line is some(number) { "line {number}: {reason}" } else { reason }
-}
+import ./mistakes { Mistake, Problem }
+import ./paints { ColorLine, Coloring, Paint }
 
 data FixedLine { name: Text, line: Int }
-
-// A ram's pins are looked up at the end, since their links may come later.
 data RamLine { name: Text, pin_names: List<Text>, line: Int }
 
-// So is the link that a color line names.
-pub data ColorLine { name: Text, paint: Paint, line: Int }
-
+// The lines so far. The links and pins that other lines name are looked up at the end, since they
+// may be listed later.
 type Draft {
   title: Text? = none,
   fixed: FixedLine? = none,
@@ -121,30 +49,6 @@ pub fn parse(source: [u8]) -> Mechanism {
     fixed,
     rams,
     colorings,
-  }
-}
-
-// These are the only mistakes that can't be found until the rigid pieces are known.
-pub fn check_colors(mechanism: Mechanism, pieces: [List<Size>]) {
-  proved require rigidity.are_disjoint(pieces)
-  claim succeeds == shades.can_follow(mechanism.colorings, pieces)
-
-  clash = shades.first_clash(pieces, mechanism.colorings) else return
-  (earlier, later) = (clash.earlier, clash.later)
-  name = mechanism.links[later.link].name
-  other = ColorLine {
-    name: mechanism.links[earlier.link].name,
-    paint: earlier.paint,
-    line: earlier.line,
-  }
-
-  fail Mistake {
-    line: later.line,
-    problem: if later.paint == earlier.paint {
-      :moves_against(name, other)
-    } else {
-      :locked_to(name, other)
-    },
   }
 }
 
@@ -234,6 +138,7 @@ fn read_pins(text: Str) -> List<Str> {
   }
 
   if groups.size > 1 and groups.any(group => group.size > 1) { fail Problem.mixed_separators }
+
   pins
 }
 

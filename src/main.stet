@@ -3,6 +3,7 @@ import file_details
 import io
 import system
 import unix
+import ./clashes
 import ./listing
 import ./mechanism { Mechanism }
 import ./report { Report }
@@ -143,7 +144,7 @@ fn main() -> u8 {
   }
 
   found = rigidity.analyze(mechanism)
-  listing.check_colors(mechanism, found.pieces) catch mistake {
+  clashes.check_colors(mechanism, found.pieces) catch mistake {
     return stop(:bad_listing, mistake.message())
   }
 

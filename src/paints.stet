@@ -14,3 +14,6 @@ pub table Paint | fill: Color {
 
 // What the color line on `line` of the list asks for.
 pub data Coloring { link: Size, paint: Paint, line: Int }
+
+// A color line as it was written, with its link by name.
+pub data ColorLine { name: Text, paint: Paint, line: Int }

@@ -35,34 +35,7 @@ pub spec fn can_follow(colorings: [Coloring], pieces: [List<Size>]) -> Bool {
   }
 }
 
-// Two color lines that can't both be followed if shades are to show the pieces. They give one color
-// to two pieces, or two colors to one.
-pub data Clash { earlier: Coloring, later: Coloring }
-
-pub fn first_clash(pieces: [List<Size>], colorings: [Coloring]) -> Clash? {
-  proved require are_disjoint(pieces)
-  claim (result is none) == can_follow(colorings, pieces)
-
-  places = colorings.map(coloring => place_of(coloring.link, pieces))
-
-  for j, later in colorings {
-    invariant every b in 0..j {
-      every a in 0..b {
-        (colorings[a].paint.fill == colorings[b].paint.fill) == (places[a] == places[b])
-      }
-    }
-
-    for i, earlier in colorings[..j] {
-      if (earlier.paint.fill == later.paint.fill) != (places[i] == places[j]) {
-        return Clash { earlier, later }
-      }
-    }
-  }
-
-  none
-}
-
-fn place_of(link: Size, pieces: [List<Size>]) -> Size {
+pub fn place_of(link: Size, pieces: [List<Size>]) -> Size {
   pieces.find_where(piece => piece.has(link)) else panic("each link is in a piece")
 }
 
