@@ -2,16 +2,27 @@
 import random
 import server/scenarios { CommandResult, read_file, read_file_bytes, run_command, write_file }
 import ./paints
-import ./samples { listing_of }
+import ./samples { four_bar_list, listing_of }
 import ./sheet_reader { read_sheet, without_fills }
 
 fn with_tool(scene: fn()) {
-  scenarios.run(
-    main,
-    autostart: false,
-    files: [("gate", "title Gate\n{listing_of(samples.four_bar)}")],
-    scene,
-  )
+  scenarios.run(main, autostart: false, files: [("gate", "title Gate\n{four_bar_list}")], scene)
+}
+
+// The report on a list, without the caveat that every report ends with.
+fn findings_on(list: Str) -> Text {
+  ran = run_command("-", input: list)
+  expect ran.exit_code == 0 and ran.stderr == ""
+  ran.stdout.strip_suffix("\n\n{report.caveat.join("\n")}\n") else panic("there's no caveat")
+}
+
+// The list is refused with this message whether or not a sheet is asked for, and nothing is saved.
+fn expect_mistake(list: Str, message: Str) {
+  refusal = CommandResult { exit_code: 1, stderr: "linkage: {message}\n" }
+  expect run_command("-", input: list) == refusal
+  write_file("list", list)
+  for arguments in ["list", "list -o out", "list -o -"] { expect run_command(arguments) == refusal }
+  expect read_file("out") is none
 }
 
 test "it reports on a file, or on standard input" with scenarios {
@@ -28,8 +39,7 @@ test "it reports on a file, or on standard input" with scenarios {
 
 test "a mistake in the list exits with 1, and a missing file with 2" with scenarios {
   with_tool(() => {
-    expect run_command("-", input: "link a: A\nfixed b")
-      == CommandResult { exit_code: 1, stderr: "linkage: line 2: there's no link called 'b'\n" }
+    expect_mistake("link a: A\nfixed b", "line 2: there's no link called 'b'")
     expect run_command("plough")
       == CommandResult { exit_code: 2, stderr: "linkage: \"plough\": no such file or folder\n" }
   })
@@ -110,22 +120,15 @@ test "a sheet that can't be saved exits with 3" with scenarios {
 test "a comment that touches a pin is refused, with no report and no sheet" with scenarios {
   with_tool(() => {
     advice = "can't be a pin, and a comment needs a space before and after its #"
-    write_file("list", "link frame: A B\nlink arm: A C# the top\nlink stay: B C\nfixed frame\n")
-    expect run_command(each("list", "list -o out"))
-      == CommandResult { exit_code: 1, stderr: "linkage: line 2: 'C#' {advice}\n" }
-    expect read_file("out") is none
-
-    write_file("list", "link frame: A B\nlink arm: A C\nlink stay: B,C#top\nfixed frame\n")
-    expect run_command("list -o -")
-      == CommandResult { exit_code: 1, stderr: "linkage: line 3: 'C#top' {advice}\n" }
+    expect_mistake(
+      "link frame: A B\nlink arm: A C# the top\nlink stay: B C\nfixed frame\n",
+      "line 2: 'C#' {advice}",
+    )
+    expect_mistake(
+      "link frame: A B\nlink arm: A C\nlink stay: B,C#top\nfixed frame\n",
+      "line 3: 'C#top' {advice}",
+    )
   })
-}
-
-// The report on a list, without the caveat that every report ends with.
-fn findings_on(list: Str) -> Text {
-  ran = run_command("-", input: list)
-  expect ran.exit_code == 0 and ran.stderr == ""
-  ran.stdout.strip_suffix("\n\n{report.caveat.join("\n")}\n") else panic("there's no caveat")
 }
 
 test "a title, a link's name and a comment may each hold a #" with scenarios {
@@ -441,14 +444,12 @@ test "a ram with a pin on no link, or with three pins, exits with 1" with scenar
     ("M N A", "expected a name, one colon and two different pins, as in 'ram lift: K L'"),
   )
   with_tool(() => {
-    expect run_command(
-      "-",
-      input: "link frame: A M\nlink arm: A N\nram lift: {pins}\nfixed frame\n",
-    ) == CommandResult { exit_code: 1, stderr: "linkage: line 3: {message}\n" }
+    expect_mistake(
+      "link frame: A M\nlink arm: A N\nram lift: {pins}\nfixed frame\n",
+      "line 3: {message}",
+    )
   })
 }
-
-const lift = "link frame: A B\nlink crank: A C\nlink coupler: C D\nlink rocker: B D\nfixed frame\n"
 
 test "a color line may name a link with a # and spaces, and isn't in the report" with scenarios {
   list = """
@@ -472,32 +473,23 @@ test "a color line may name a link with a # and spaces, and isn't in the report"
   })
 }
 
-fn expect_mistake(list: Str, message: Str) {
-  write_file("list", list)
-  for arguments in ["list", "list -o out", "list -o -"] {
-    expect run_command(arguments) == CommandResult { exit_code: 1, stderr: "linkage: {message}\n" }
-  }
-
-  expect read_file("out") is none
-}
-
 test "a color line that can't be followed exits with 1, and nothing is saved" with scenarios {
   with_tool(() => {
     expect_mistake(
-      "{lift}color crank: orange\n",
+      "{four_bar_list}color crank: orange\n",
       "line 6: 'orange' isn't one of the colors: yellow, blue, green, red, purple, teal, pink, brown",
     )
     expect_mistake(
-      "{lift}color crank: pink brown\n",
+      "{four_bar_list}color crank: pink brown\n",
       "line 6: expected a name, one colon and one color, as in 'color bucket: pink'",
     )
-    expect_mistake("color cranck: pink\n{lift}", "line 1: there's no link called 'cranck'")
+    expect_mistake("color cranck: pink\n{four_bar_list}", "line 1: there's no link called 'cranck'")
     expect_mistake(
       "link frame: A M\nlink wing: A N\nram fold: M N\nfixed frame\ncolor fold: pink\n",
       "line 5: 'fold' is a ram, and only a link can be colored",
     )
     expect_mistake(
-      "{lift}color crank: pink\ncolor crank: pink\n",
+      "{four_bar_list}color crank: pink\ncolor crank: pink\n",
       "line 7: there's already a color for 'crank', on line 6",
     )
   })
@@ -505,17 +497,17 @@ test "a color line that can't be followed exits with 1, and nothing is saved" wi
 
 test "links that move relative to one another can't have one color, even with a ram between them"
     with scenarios {
-  ram = each("", "ram stay: A D\n")
+  ram = each("", "ram stay: A C\n")
   with_tool(() => {
     expect_mistake(
-      "color rocker: pink\n{lift}color crank: pink\n{ram}",
+      "color rocker: pink\n{four_bar_list}color crank: pink\n{ram}",
       "line 7: 'crank' can move relative to 'rocker', which is pink on line 1, so it needs another color",
     )
   })
 }
 
 test "links that are locked together can have one color, but not two" with scenarios {
-  braced = "{lift}link brace: A D\n"
+  braced = "{four_bar_list}link brace: A C\n"
   with_tool(() => {
     expect findings_on("{braced}color frame: red\ncolor crank: red\n") == findings_on(braced)
     expect_mistake(
@@ -564,7 +556,7 @@ test "they stay so without the level rod, whatever the seed or the order" with s
 }
 
 test "a colored frame has its beam and both pedestals in that color" with scenarios {
-  list = "title Four-bar lift\ncolor frame: pink   # before its link\n{lift}"
+  list = "title Four-bar lift\ncolor frame: pink   # before its link\n{four_bar_list}"
   with_tool(() => {
     expect findings_on(list) == """
       Four-bar lift
@@ -578,13 +570,13 @@ test "a colored frame has its beam and both pedestals in that color" with scenar
       """
 
     // Its paths are two pedestals, the beam and its hatching.
-    frame = read_sheet(colored_sheet(list, "title Four-bar lift\n{lift}")).links[0]
+    frame = read_sheet(colored_sheet(list, "title Four-bar lift\n{four_bar_list}")).links[0]
     expect frame.fill == "#f7b9d6" and frame.paths.size == 4
   })
 }
 
 test "a colored surplus bar is still dashed, and its cluster has its color" with scenarios {
-  plain = "{lift}link strap: C D\n"
+  plain = "{four_bar_list}link strap: B C\n"
   with_tool(() => {
     sheet = read_sheet(colored_sheet("{plain}color strap: red\n", plain))
     expect sheet.links[4].is_dashed and sheet.links[4].fill == "#f39a83"
@@ -601,23 +593,21 @@ test "the help shows a color line, and names each color" with scenarios {
   })
 }
 
-// A four-bar, with the pins of its three moving links as they were typed.
-fn four_bar_with(crank: Str, rod: Str, rocker: Str) -> Text {
-  "link frame: A B\nlink crank: {crank}\nlink rod: {rod}\nlink rocker: {rocker}\nfixed frame\n"
-}
-
 test "a remark after the pins is refused, and doesn't lock a four-bar" with scenarios {
   advice = "can't be a pin, since a pin begins with a letter or digit: begin a comment with a # that has a space before and after it"
   with_tool(() => {
-    expect_mistake(four_bar_with("A C // steel", "C D", "D B // steel"), "line 2: '//' {advice}")
-    expect_mistake(four_bar_with("A C", "C D (steel)", "D B"), "line 3: '(steel)' {advice}")
+    expect_mistake(
+      four_bar_list.replace("A B", "A B // steel").replace("C D", "C D // steel"),
+      "line 2: '//' {advice}",
+    )
+    expect_mistake(four_bar_list.replace("B C", "B C (steel)"), "line 3: '(steel)' {advice}")
   })
 }
 
 test "so is a pin of two words" with scenarios {
   with_tool(() => {
     expect_mistake(
-      four_bar_with("A, front pin", "front pin, D", "D B"),
+      four_bar_list.replace("A B", "A, front pin").replace("B C", "front pin, C"),
       "line 2: a pin's name is one word: put commas between all the pins, or between none",
     )
   })

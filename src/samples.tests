@@ -10,6 +10,9 @@ pub const stephenson_six_bar = "ADG AB BCE CD EF FG"
 pub const peaucellier = "OQ QP OA OB PA PB AT BT"
 pub const jansen_leg = "OF OM MA MC FAB FC BD CDE"
 
+// The same four-bar in five lines, from `link frame: A D` to `fixed frame`.
+pub const four_bar_list: Text = listing_of(four_bar, ["frame", "crank", "rod", "rocker"])
+
 pub const loader = """
   title Front loader
   link mast: A B K
@@ -24,12 +27,13 @@ pub const loader = """
   fixed mast
   """
 
-// Each word is a link, and its letters are its pins. The first link is fixed. A link is named by
-// its word in lower case, with a ' added if that's taken. A word such as K-L is a ram.
-pub fn listing_of(words: Str) -> Text {
+// Each word is a link, and its letters are its pins. The first link is fixed. Unless it's given
+// a name, a link is named by its word in lower case, with a ' added if that's taken. A word such as
+// K-L is a ram.
+pub fn listing_of(words: Str, given_names: List<Text> = []) -> Text {
   var text = "", names = List<Text>()
   for word in words.words() {
-    var name = word.lower_ascii()
+    var name: Text = given_names.get(names.size) else word.lower_ascii()
     while names.has(name) { name += "'" }
     pins = word.replace("-", "").char_list().map(pin => "{pin}").join(" ")
     text += "{if word.has('-') { "ram" } else { "link" }} {name}: {pins}\n"
