@@ -64,7 +64,7 @@ test "every sheet warns of special dimensions" with scenarios {
   })
 }
 
-test "the list is never overwritten by its sheet" with scenarios {
+test "a list that's named is never overwritten by its sheet" with scenarios {
   with_tool(() => {
     before = read_file("gate")
     expect run_command("gate -o ./gate") == CommandResult {
@@ -76,7 +76,7 @@ test "the list is never overwritten by its sheet" with scenarios {
   })
 }
 
-test "nor is a list that's piped in" with scenarios {
+test "a list that's piped in is never overwritten by its sheet" with scenarios {
   with_tool(() => {
     before = read_file("gate") else panic("the scene has this file")
     piped = run_command("- -o gate", input: before)
@@ -537,7 +537,8 @@ test "a loader's bucket is pink and its boom is brown" with scenarios {
   })
 }
 
-test "they stay so without the level rod, whatever the seed or the order" with scenarios {
+test "a loader keeps its colors without its level rod, whatever the seed or the order"
+    with scenarios {
   seed = each(2..5)
   var lines = "{samples.loader}\n{loader_colors}".replace("link level rod: B F", "")
     .lines()
@@ -604,7 +605,7 @@ test "a remark after the pins is refused, and doesn't lock a four-bar" with scen
   })
 }
 
-test "so is a pin of two words" with scenarios {
+test "a pin of two words is refused, if commas separate the pins" with scenarios {
   with_tool(() => {
     expect_mistake(
       four_bar_list.replace("A B", "A, front pin").replace("B C", "front pin, C"),
@@ -613,7 +614,8 @@ test "so is a pin of two words" with scenarios {
   })
 }
 
-test "a title, a link's name and the rest of a pin may still hold such marks" with scenarios {
+test "a title, a link's name and the rest of a pin may hold marks that can't begin a pin"
+    with scenarios {
   list = """
     title Lift // second draft
     link frame: 1 , B'
@@ -658,7 +660,7 @@ test "a title keeps its joiner, soft hyphen and non-joiner" with scenarios {
   })
 }
 
-test "a link's name still can't have a joiner" with scenarios {
+test "a link's name can't have a joiner, though a title can" with scenarios {
   with_tool(() => {
     expect_mistake(
       "title 👨\u{200d}🌾 Harrow\nlink frame: A\nlink ti\u{200d}ne: A\nfixed frame\n",

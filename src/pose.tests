@@ -21,7 +21,7 @@ test "a plate on three parallel bars can move, so that pose is changed" {
     == 0
 }
 
-test "so is a pose that's only special once its rams are held" {
+test "a pose that's only special once its rams are held is changed" {
   mechanism = pinned("ABC DEF AD BE C-F")
   parallel = points_at([(0, 0), (100, 30), (200, 0), (10, 100), (110, 130), (210, 100)])
   expect model_motions(mechanism, parallel) == (1, 1)

@@ -33,7 +33,7 @@ test "the motions and the free links with the rams held match the velocity equat
   expect held.still_free.is_empty() == (held.motions == 0)
 }
 
-// The ticket's words, on the velocity equations.
+// The rules on rams in README.md, worked out by the velocity equations.
 fn model_roles(mechanism: Mechanism) -> List<Role> {
   (links, rams) = (mechanism.links, mechanism.rams)
   var working = List<Link>()

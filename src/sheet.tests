@@ -254,24 +254,24 @@ test "a sheet shows the model's pieces, each link on its pins, and the ground un
   expect_true_sheet(mechanism, scattered_sheet(mechanism, seed))
 }
 
-test "so does a large mechanism's sheet, which has more shades than the palette" {
+test "a large mechanism's sheet is true to the model, with more shades than the palette has" {
   seed = each(0..6)
   mechanism = large_mechanism(seed)
   expect_true_sheet(mechanism, scattered_sheet(mechanism, seed))
 }
 
-test "so does a sheet with the real layout" {
+test "a sheet with the real layout is true to the model" {
   mechanism = each(pinned("AD AB BC BE CE CD"), random_mechanism(each(0..8)))
   expect_true_sheet(mechanism, render(mechanism, rigidity.analyze(mechanism), 1))
 }
 
-test "so does a sheet with rams, and it shows each between its pins" {
+test "a sheet with rams is true to the model, and shows each between its pins" {
   seed = each(0..200)
   mechanism = with_random_rams(random_mechanism(seed), seed)
   expect_true_sheet(mechanism, scattered_sheet(mechanism, seed))
 }
 
-test "so does one with the real layout, wherever its rams are and however many have the same pins" {
+test "the real layout's sheet is true to the model, wherever its rams are and however many are twins" {
   mechanism = each(
     pinned("AB A-B"),
     pinned("AB CD EF D-E"),
@@ -314,13 +314,13 @@ fn expect_only_fills_change(plain: Mechanism, seed: Int) {
   expect without_fills(document) == without_fills(scattered_sheet(plain, seed))
 }
 
-test "so does a sheet with colors, and they change nothing but its fills" {
+test "a sheet with colors is true to the model, and they change nothing but its fills" {
   seed = each(0..60)
   mechanism = random_mechanism(seed)
   expect_only_fills_change(each(mechanism, with_random_rams(mechanism, seed)), seed)
 }
 
-test "so does a large one with colors" {
+test "a large sheet with colors is true to the model, and they change nothing but its fills" {
   seed = each(0..3)
   expect_only_fills_change(large_mechanism(seed), seed)
 }
