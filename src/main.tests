@@ -1,23 +1,23 @@
 // These run the real main on a simulated machine.
 import random
-import server/scenarios { CommandResult, read_file, read_file_bytes, run_command, write_file }
+import server/scenarios { CommandResult, read_file, run_command, write_file }
 import ./paints
 import ./samples { four_bar_list, listing_of }
 import ./sheet_reader { read_sheet, without_fills }
 
-fn with_tool(scene: fn()) {
+pub fn with_tool(scene: fn()) {
   scenarios.run(main, autostart: false, files: [("gate", "title Gate\n{four_bar_list}")], scene)
 }
 
 // The report on a list, without the caveat that every report ends with.
-fn findings_on(list: Str) -> Text {
+pub fn findings_on(list: Str) -> Text {
   ran = run_command("-", input: list)
   expect ran.exit_code == 0 and ran.stderr == ""
   ran.stdout.strip_suffix("\n\n{report.caveat.join("\n")}\n") else panic("there's no caveat")
 }
 
 // The list is refused with this message whether or not a sheet is asked for, and nothing is saved.
-fn expect_mistake(list: Str, message: Str) {
+pub fn expect_mistake(list: Str, message: Str) {
   refusal = CommandResult { exit_code: 1, stderr: "linkage: {message}\n" }
   expect run_command("-", input: list) == refusal
   write_file("list", list)
@@ -42,114 +42,6 @@ test "a mistake in the list exits with 1, and a missing file with 2" with scenar
     expect_mistake("link a: A\nfixed b", "line 2: there's no link called 'b'")
     expect run_command("plough")
       == CommandResult { exit_code: 2, stderr: "linkage: \"plough\": no such file or folder\n" }
-  })
-}
-
-test "--out saves the sheet and still reports, and --out - prints only the sheet" with scenarios {
-  with_tool(() => {
-    expect run_command("gate --out gate.svg") == run_command("gate")
-    printed = run_command("gate -o -").stdout
-    expect printed.starts_with("<svg ") and printed.ends_with("</svg>\n")
-    expect read_file("gate.svg") == printed
-    expect run_command("gate -o - --seed 2").stdout != printed
-  })
-}
-
-test "every sheet warns of special dimensions" with scenarios {
-  input = listing_of(each("A", "AB BC CA", "AB CD", "AB AB AB", samples.four_bar))
-  with_tool(() => {
-    printed = run_command("- -o -", input: input).stdout
-    expect printed.contains(">Motion counts are exact for pins in general positions.<")
-    expect printed.contains(">Special dimensions, such as parallel bars, may behave differently.<")
-  })
-}
-
-test "a list that's named is never overwritten by its sheet" with scenarios {
-  with_tool(() => {
-    before = read_file("gate")
-    expect run_command("gate -o ./gate") == CommandResult {
-      exit_code: 2,
-      stderr: "linkage: --out would overwrite the list of links\n",
-    }
-
-    expect read_file("gate") == before
-  })
-}
-
-test "a list that's piped in is never overwritten by its sheet" with scenarios {
-  with_tool(() => {
-    before = read_file("gate") else panic("the scene has this file")
-    piped = run_command("- -o gate", input: before)
-    expect read_file("gate") == before
-    expect piped.exit_code == 2 and piped.stdout == ""
-  })
-}
-
-// Any file might be what a pipe's list was made from, even one that isn't a list by itself.
-test "a piped list's sheet replaces only an empty file or a sheet" (had: List<u8>) with scenarios {
-  with_tool(() => {
-    write_file("out", had)
-    exit_code = run_command("- -o out", input: listing_of("A")).exit_code
-    sheet = run_command("- -o -", input: listing_of("A")).stdout
-    if had.is_empty() or had.starts_with("<svg ") {
-      expect exit_code == 0 and read_file("out") == sheet
-    } else {
-      expect exit_code == 2 and read_file_bytes("out") == had
-    }
-  })
-}
-
-test "a piped list's sheet can be saved, and then saved again" with scenarios {
-  with_tool(() => {
-    for input in [listing_of("A"), listing_of("AB")] {
-      expect run_command("- -o out", input: input).exit_code == 0
-      expect read_file("out") == run_command("- -o -", input: input).stdout
-    }
-  })
-}
-
-test "a sheet that can't be saved exits with 3" with scenarios {
-  with_tool(() => {
-    expect run_command("gate -o barn/gate.svg") == CommandResult {
-      exit_code: 3,
-      stderr: "linkage: \"barn/gate.svg\": no such file or folder\n",
-    }
-  })
-}
-
-test "a comment that touches a pin is refused, with no report and no sheet" with scenarios {
-  with_tool(() => {
-    advice = "can't be a pin, and a comment needs a space before and after its #"
-    expect_mistake(
-      "link frame: A B\nlink arm: A C# the top\nlink stay: B C\nfixed frame\n",
-      "line 2: 'C#' {advice}",
-    )
-    expect_mistake(
-      "link frame: A B\nlink arm: A C\nlink stay: B,C#top\nfixed frame\n",
-      "line 3: 'C#top' {advice}",
-    )
-  })
-}
-
-test "a title, a link's name and a comment may each hold a #" with scenarios {
-  list = """
-    title Harrow #2
-    link frame: A B # the toolbar
-    link arm #1: A C
-    link stay#2: B C # pin C# is the top
-    fixed frame
-    """
-  with_tool(() => {
-    expect findings_on(list) == """
-      Harrow #2
-      It can't move: 0 motions are left.
-
-      Links: 3, with frame fixed
-      Joints: 3
-      Motions: 3 x (3 - 1) - 2 x 3 + 0 redundant = 0
-      Cluster 1: frame, arm #1, stay#2 (locked to the frame)
-      Surplus bars: none
-      """
   })
 }
 
@@ -591,160 +483,5 @@ test "the help shows a color line, and names each color" with scenarios {
     help = run_command("--help").stdout
     expect help.contains(`"color bucket: pink"`)
     expect paints.Paint.all.all(paint => help.contains(paint.name))
-  })
-}
-
-test "a remark after the pins is refused, and doesn't lock a four-bar" with scenarios {
-  advice = "can't be a pin, since a pin begins with a letter or digit: begin a comment with a # that has a space before and after it"
-  with_tool(() => {
-    expect_mistake(
-      four_bar_list.replace("A B", "A B // steel").replace("C D", "C D // steel"),
-      "line 2: '//' {advice}",
-    )
-    expect_mistake(four_bar_list.replace("B C", "B C (steel)"), "line 3: '(steel)' {advice}")
-  })
-}
-
-test "a pin of two words is refused, if commas separate the pins" with scenarios {
-  with_tool(() => {
-    expect_mistake(
-      four_bar_list.replace("A B", "A, front pin").replace("B C", "front pin, C"),
-      "line 2: a pin's name is one word: put commas between all the pins, or between none",
-    )
-  })
-}
-
-test "a title, a link's name and the rest of a pin may hold marks that can't begin a pin"
-    with scenarios {
-  list = """
-    title Lift // second draft
-    link frame: 1 , B'
-    link crank, left hand: 1 Ö-2 # steel, not cast // check
-    link rod (steel): Ö-2,ось, tip/a
-    link rocker: ось B',
-    fixed frame
-    """
-  with_tool(() => {
-    expect findings_on(list) == """
-      Lift // second draft
-      It can move: 1 motion is left.
-
-      Links: 4, with frame fixed
-      Joints: 4
-      Motions: 3 x (4 - 1) - 2 x 4 + 0 redundant = 1
-      Locked clusters: none
-      Surplus bars: none
-      Unshared pins: tip/a (on rod (steel))
-      """
-  })
-}
-
-test "a title keeps its joiner, soft hyphen and non-joiner" with scenarios {
-  title = "👨\u{200d}🌾 Kreisel\u{ad}egge \u{62e}\u{627}\u{6a9}\u{200c}\u{648}\u{631}\u{632}"
-  list = "title {title}\nlink frame: A\nlink tine: A\nfixed frame\n"
-  with_tool(() => {
-    expect findings_on(list) == """
-      {title}
-      It can move: 1 motion is left.
-
-      Links: 2, with frame fixed
-      Joints: 1
-      Motions: 3 x (2 - 1) - 2 x 1 + 0 redundant = 1
-      Locked clusters: none
-      Surplus bars: none
-      """
-
-    expect run_command("- -o out", input: list).exit_code == 0
-    document = read_file("out") else panic("the sheet was saved")
-    expect document.contains("<title>{title}</title>") and document.contains(">{title}</text>")
-  })
-}
-
-test "a link's name can't have a joiner, though a title can" with scenarios {
-  with_tool(() => {
-    expect_mistake(
-      "title 👨\u{200d}🌾 Harrow\nlink frame: A\nlink ti\u{200d}ne: A\nfixed frame\n",
-      "line 3: there's a character here that can't be printed",
-    )
-  })
-}
-
-test "the seventeenth tine isn't gray" with scenarios {
-  pins = "ABCDEFGHIJKLMNOPQ"
-  list = listing_of("{pins} {pins.char_list().map(pin => "{pin}").join(" ")}")
-  with_tool(() => {
-    drawn = read_sheet(run_command("- -o -", input: list).stdout).links
-    expect drawn.filter_map((link, shape) => if shape.is_gray() { link } else { none }) == [0]
-  })
-}
-
-// With seeds 1 to 10, each moving link of the list is plainly seen, and just these are dashed.
-fn expect_plates_seen(list: Str, dashed: [Int]) {
-  links = listing.parse(list).links
-  for seed in 1..=10 {
-    sheet = read_sheet(run_command("- -o - --seed {seed}", input: list).stdout)
-    expect sheet.detail("Hidden") is none
-    for link in 1..links.size {
-      sheet.expect_plainly_seen(link, links[link].name)
-      expect sheet.links[link].is_dashed == dashed.has(link)
-    }
-  }
-}
-
-test "a wing is seen behind its two gussets" with scenarios {
-  list = """
-    link frame: A M
-    link wing: A N B C
-    link front gusset: A N B
-    link rear gusset: A B C
-    ram fold: M N
-    fixed frame
-    """
-  with_tool(() => {
-    expect findings_on(list) == """
-      Linkage
-      It can move: 1 motion is left.
-      With the rams held, 0 motions are left.
-
-      Links: 4, with frame fixed
-      Joints: 7 (pin A counts as 3, pin B counts as 2)
-      Motions: 3 x (4 - 1) - 2 x 7 + 6 redundant = 1
-      Cluster 1: wing, front gusset, rear gusset (moving as one piece)
-      Surplus bars: front gusset, rear gusset (leaving out any or all of them frees
-        nothing)
-      Or instead: leave out wing
-      Ram 1: fold (moves wing, front gusset, rear gusset)
-      """
-
-    expect_plates_seen(list, dashed: [2, 3])
-  })
-}
-
-test "a surplus web is seen behind three plates, and is dashed" with scenarios {
-  list = """
-    link frame: A M
-    link front plate: A N B
-    link rear plate: A C D
-    link middle plate: A B C
-    link web: A N B C D
-    ram fold: M N
-    fixed frame
-    """
-  with_tool(() => {
-    expect findings_on(list) == """
-      Linkage
-      It can move: 1 motion is left.
-      With the rams held, 0 motions are left.
-
-      Links: 5, with frame fixed
-      Joints: 10 (pin A counts as 4, pin B counts as 2, pin C counts as 2)
-      Motions: 3 x (5 - 1) - 2 x 10 + 9 redundant = 1
-      Cluster 1: front plate, rear plate, middle plate, web (moving as one piece)
-      Surplus bars: web (leaving it out frees nothing)
-      Or instead: leave out just one of front plate, rear plate, middle plate
-      Ram 1: fold (moves front plate, rear plate, middle plate, web)
-      """
-
-    expect_plates_seen(list, dashed: [4])
   })
 }
