@@ -92,11 +92,6 @@ test "a whole plate can be surplus, and plates can be overbraced with none to sp
   expect three_bolts.surplus.is_empty()
 }
 
-fn model_motions_without(mechanism: Mechanism, left_out: [Size]) -> Int {
-  names = left_out.map(link => mechanism.links[link].name)
-  model.motions(mechanism.links.filter(link => not names.has(link.name)))
-}
-
 fn subsets_of(links: [Size]) -> List<List<Size>> {
   var subsets: List<List<Size>> = [[]]
   for link in links { subsets += subsets.map(subset => subset + [link]) }
@@ -108,11 +103,11 @@ test "leaving out one dispensable link, or any choice of the surplus ones, chang
   found = analyze(mechanism)
   expect not found.dispensable.has(mechanism.fixed)
   for link in found.dispensable {
-    expect model_motions_without(mechanism, [link]) == found.motions
+    expect model.motions(model.links_without(mechanism, [link])) == found.motions
   }
 
   for left_out in subsets_of(found.surplus) {
-    expect model_motions_without(mechanism, left_out) == found.motions
+    expect model.motions(model.links_without(mechanism, left_out)) == found.motions
   }
 }
 
@@ -123,16 +118,8 @@ test "once the surplus is left out, each link that remains holds a motion or is 
     if link == mechanism.fixed or found.surplus.has(link) { continue }
     left_out = found.surplus + [link]
     expect mechanism.links_by_pin().any(links => links.all(other => left_out.has(other)))
-      or model_motions_without(mechanism, left_out) != found.motions
+      or model.motions(model.links_without(mechanism, left_out)) != found.motions
   }
-}
-
-fn model_can_spare(mechanism: Mechanism, left_out: [Size]) -> Bool {
-  names = left_out.map(link => mechanism.links[link].name)
-  kept = mechanism.links.filter(link => not names.has(link.name))
-  not left_out.has(mechanism.fixed)
-    and Set.of(kept.flat_map(link => link.pins)).size == mechanism.pin_names.size
-    and model.motions(kept) == model.motions(mechanism.links)
 }
 
 // Some of the links get a pin of their own, as for a tool's tip.
@@ -153,12 +140,12 @@ test "the links that can go, from the last to the first, are those that lose no 
   links: List<Size> = List.filled_by(mechanism.links.size, link => link)
   var surplus = List<Size>()
   for link in reverse links {
-    if model_can_spare(mechanism, surplus + [link]) { surplus.insert(0, link) }
+    if model.can_spare(mechanism, surplus + [link]) { surplus.insert(0, link) }
   }
 
   found = analyze(mechanism)
   expect found.surplus == surplus
-  expect found.dispensable == links.filter(link => model_can_spare(mechanism, [link]))
+  expect found.dispensable == links.filter(link => model.can_spare(mechanism, [link]))
 }
 
 test "a large mechanism's motions, redundant constraints and pieces match the velocity equations" {
@@ -182,7 +169,7 @@ test "a large mechanism can lose all of its surplus, a random part of it, or one
     rng.sample(found.surplus, found.surplus.size / 2),
     rng.sample(found.dispensable, min(found.dispensable.size, 1)),
   ] {
-    expect model_motions_without(mechanism, left_out) == found.motions
+    expect model.motions(model.links_without(mechanism, left_out)) == found.motions
   }
 }
 

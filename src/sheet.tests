@@ -92,26 +92,17 @@ fn expect_colors_as_given(mechanism: Mechanism, sheet: Reading) {
 // The bars that are dashed are the ones that are named, and taking the sheet's advice frees
 // nothing and loses no pin.
 fn expect_safe_surplus(mechanism: Mechanism, sheet: Reading) {
-  var dashed = List<Text>()
-  for index, link in mechanism.links {
-    if sheet.links[index].is_dashed { dashed.push(link.name) }
-  }
-
+  dashed = sheet.links.keys().filter(link => sheet.links[link].is_dashed).sorted()
+  names = dashed.map(link => mechanism.links[link].name).join(", ")
   detail = sheet.detail("Surplus bars") else panic("a sheet has this row")
-  expect detail.starts_with(if dashed.is_empty() { "none" } else { "{dashed.join(", ")} (" })
-  expect_nothing_lost(mechanism, dashed)
+  expect detail.starts_with(if dashed.is_empty() { "none" } else { "{names} (" })
+  expect model.can_spare(mechanism, dashed.map(link => Size(link)))
 
   advice = sheet.detail("Or instead") else return
   for name in advice.trim_prefix("leave out ").trim_prefix("just one of ").split_text(", ") {
-    expect_nothing_lost(mechanism, [name])
+    other = mechanism.links.find_where(link => link.name == name) else panic("it names a link")
+    expect model.can_spare(mechanism, [other])
   }
-}
-
-fn expect_nothing_lost(mechanism: Mechanism, left_out: [Text]) {
-  kept = mechanism.links.filter(link => not left_out.has(link.name))
-  expect kept.size == mechanism.links.size - left_out.size
-  expect model.motions(kept) == model.motions(mechanism.links)
-  expect Set.of(kept.flat_map(link => link.pins)).size == mechanism.pin_names.size
 }
 
 fn expect_links_on_their_pins(mechanism: Mechanism, sheet: Reading) {

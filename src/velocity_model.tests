@@ -2,7 +2,7 @@
 // each link a velocity and a spin, and counts the solutions of "links agree at their shared pins".
 // It works modulo a large prime, so there's no rounding.
 import random
-import ./mechanism { Link }
+import ./mechanism { Link, Mechanism }
 
 const prime = 1_000_000_007
 
@@ -25,6 +25,23 @@ pub fn motions_at(links: [Link], places: [(Int, Int)]) -> Int {
 
 pub fn redundant_constraints(links: [Link]) -> Int {
   joint_equations(links).size - pivots(joint_equations(links)).size
+}
+
+// Whether these links can all be left out, with the fixed link, every pin and the motions kept.
+pub fn can_spare(mechanism: Mechanism, left_out: [Size]) -> Bool {
+  kept = links_without(mechanism, left_out)
+  not left_out.has(mechanism.fixed)
+    and Set.of(kept.flat_map(link => link.pins)).size == mechanism.pin_names.size
+    and motions(kept) == motions(mechanism.links)
+}
+
+pub fn links_without(mechanism: Mechanism, left_out: [Size]) -> List<Link> {
+  var kept = List<Link>()
+  for index, link in mechanism.links {
+    if not left_out.has(index) { kept.push(link) }
+  }
+
+  kept
 }
 
 // Each link's velocity and spin in one random motion. Two links that can move relative to one
