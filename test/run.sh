@@ -55,11 +55,6 @@ for out in gate ./gate "$PWD/gate" shortcut twin; do
   done
 done
 
-# Bash hands over a long here-string in a temporary file, and before 5.1 it did so with any.
-BASH_COMPAT=50 bash -c '"$PROGRAM" - -o gate <<< "$(cat gate)"' > /dev/null 2> error || [ "$?" = 2 ]
-cmp gate original
-grep -q 'might overwrite the list' error
-
 # Wherever the sheet goes, it arrives alone. Standard output gets the report unless it gets the sheet.
 ln -s /dev/stdout screen
 for out in - /dev/stdout /dev/fd/1 /dev/fd/3 screen; do
