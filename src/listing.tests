@@ -106,9 +106,10 @@ test "a pin with a # anywhere in it is refused, and is shown as it was typed" {
     == "line 2: '{pin}' can't be a pin, and a comment needs a space before and after its #"
 }
 
-test "a forgotten colon is accepted if a touching comment has one, since a name may hold a #" {
-  read = parse("link frame: A B\nlink arm A C# note: the top\nfixed frame")
-  expect read.links[1].name == "arm A C# note" and read.pin_names == ["A", "B", "the", "top"]
+test "a forgotten colon is accepted if a badly spaced comment has one, since a name may hold a #" {
+  name = each("arm A C# note", "brace A D #note")
+  read = parse("link frame: A B\nlink {name}: the top\nfixed frame")
+  expect read.links[1].name == name and read.pin_names == ["A", "B", "the", "top"]
 }
 
 // Stray words among the pins

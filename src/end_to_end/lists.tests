@@ -1,7 +1,24 @@
-// How a list is written: its comments, stray words and invisible characters.
+// How a list is written: its accents, comments, stray words and invisible characters.
 import server/scenarios { read_file, run_command }
 import ../main { expect_mistake, findings_on, with_tool }
 import ../samples { four_bar_list }
+
+test "a list from a Windows editor may spell an accent in two ways" with scenarios {
+  list = "\u{feff}title Porte\r\n\r\nlink ba\u{302}ti: A \u{e9}\r\nlink bras: A p\r\n\tlink bielle: e\u{301} p P # P isn't p\r\nfixed b\u{e2}ti\r\n"
+  with_tool(() => {
+    expect findings_on(list) == """
+      Porte
+      It can't move: 0 motions are left.
+
+      Links: 3, with b\u{e2}ti fixed
+      Joints: 3
+      Motions: 3 x (3 - 1) - 2 x 3 + 0 redundant = 0
+      Cluster 1: b\u{e2}ti, bras, bielle (locked to the frame)
+      Surplus bars: none
+      Unshared pins: P (on bielle)
+      """
+  })
+}
 
 test "a comment that touches a pin is refused, with no report and no sheet" with scenarios {
   with_tool(() => {
@@ -47,6 +64,10 @@ test "a remark after the pins is refused, and doesn't lock a four-bar" with scen
       "line 2: '//' {advice}",
     )
     expect_mistake(four_bar_list.replace("B C", "B C (steel)"), "line 3: '(steel)' {advice}")
+    expect_mistake(
+      "link frame: A M\nlink arm: A N\nram lift: M, front pin (steel) note: long\nfixed frame\n",
+      "line 3: '(steel)' {advice}",
+    )
   })
 }
 

@@ -174,6 +174,43 @@ test "a tipping body keeps its ram's lug, and its tailgate is still free" with s
   })
 }
 
+test "one report can have each kind of ram, beside links that are loose" with scenarios {
+  list = """
+    title Drawbar and a stray jack
+    link frame: A M
+    link drawbar: A N
+    link foot: P Q
+    link leg: Q R
+    link shoe: S T
+    ram jack: R S
+    ram lift: M N
+    ram twin: N M
+    ram stay: A N
+    fixed frame
+    """
+  with_tool(() => {
+    expect findings_on(list) == """
+      Drawbar and a stray jack
+      It can move: 8 motions are left.
+      With the rams held, 6 motions are left.
+
+      Links: 5, with frame fixed
+      Joints: 2
+      Motions: 3 x (5 - 1) - 2 x 2 + 0 redundant = 8
+      Locked clusters: none
+      Surplus bars: none
+      Ram 1: jack (moves only links that are still free)
+      Ram 2: lift (moves drawbar)
+      Ram 3: twin (fights lift)
+      Ram 4: stay (can't stroke, as its pins are locked together)
+      Still free: foot, leg, shoe
+      Unshared pins: P (on foot), T (on shoe)
+      Loose: foot, leg, shoe (not connected to the frame, which accounts for 3
+        motions)
+      """
+  })
+}
+
 test "a ram with a pin on no link, or with three pins, exits with 1" with scenarios {
   (pins, message) = each(
     ("M Nose", "this ram's pin 'Nose' isn't on any link"),

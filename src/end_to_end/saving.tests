@@ -1,7 +1,7 @@
 // Where the sheet goes, and what it mustn't replace. The scripts in test/ try real links and pipes.
 import server/scenarios { CommandResult, read_file, read_file_bytes, run_command, write_file }
 import ../main { with_tool }
-import ../samples { listing_of }
+import ../samples { four_bar_list, listing_of }
 
 test "--out saves the sheet and still reports, and --out - prints only the sheet" with scenarios {
   with_tool(() => {
@@ -40,6 +40,18 @@ test "a list that's piped in is never overwritten by its sheet" with scenarios {
     piped = run_command("- -o gate", input: before)
     expect read_file("gate") == before
     expect piped.exit_code == 2 and piped.stdout == ""
+  })
+}
+
+test "a piped list's sheet doesn't replace a memo, and the message says why" with scenarios {
+  with_tool(() => {
+    write_file("memo", "Order more steel.\n")
+    expect run_command("- -o memo", input: four_bar_list) == CommandResult {
+      exit_code: 2,
+      stderr: "linkage: --out isn't an earlier sheet, so it might overwrite the list of links\n",
+    }
+
+    expect read_file("memo") == "Order more steel.\n"
   })
 }
 
