@@ -9,7 +9,7 @@ import ./laman { Distance, Framework, Group }
 part pebbles_proofs
 
 pub const freedoms_of_a_point = 2
-pub const freedoms_of_a_body = 3
+const freedoms_of_a_body = 3
 
 // `kept` has the distances that were paid for, whichever way their edges point by now. `refused`
 // counts those that were redundant.
@@ -41,6 +41,9 @@ pub fn Game.free_pebbles(self) -> Int {
 
   @edges_from.sum(edges => freedoms_of_a_point - edges.size)
 }
+
+// The ways that the points can still move relative to one another.
+pub fn Game.motions(self) -> Int { @free_pebbles() - freedoms_of_a_body }
 
 // Fixes the distance between two points. Returns false if the others had already fixed it.
 pub fn Game.hold_apart(edit self, a: Size, b: Size) -> Bool {

@@ -2,7 +2,6 @@
 import ./laman { Framework }
 import ./mechanism { Mechanism }
 import ./pebbles { Game }
-import ./rigidity { motions_left }
 import ./skeleton { Skeleton }
 
 // A working ram is one that takes away a further motion, as they're held in the order listed.
@@ -60,7 +59,7 @@ pub fn hold(mechanism: Mechanism) -> Held? {
   prove if still_free.size > 0 { still_free.has(still_free[0]) }
 
   Held {
-    motions: motions_left(game),
+    motions: game.motions(),
     roles: roles_of(mechanism, skeleton, still_free),
     still_free,
     skeleton: proof_only(skeleton),

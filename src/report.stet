@@ -30,7 +30,7 @@ pub fn Report.of(mechanism: Mechanism, found: Rigidity) -> Report {
   Report {
     title: mechanism.title else "Linkage",
     verdict: verdict_for(found.motions),
-    held_verdict: found.held.map(held => "With the rams held, {motions_left(held.motions)}"),
+    held_verdict: found.held.map(held => "With the rams held, {motions_in_words(held.motions)}"),
     findings: counts(mechanism, found)
       + clusters(mechanism, found)
       + surplus(mechanism, found)
@@ -55,10 +55,12 @@ fn wrapped(text: Str) -> List<Text> {
 }
 
 fn verdict_for(motions: Int) -> Text {
-  "It {if motions == 0 { "can't" } else { "can" }} move: {motions_left(motions)}"
+  "It {if motions == 0 { "can't" } else { "can" }} move: {motions_in_words(motions)}"
 }
 
-fn motions_left(motions: Int) -> Text { "{motions.with_noun("motion is", "motions are")} left." }
+fn motions_in_words(motions: Int) -> Text {
+  "{motions.with_noun("motion is", "motions are")} left."
+}
 
 // Findings put commas between names, so a name that has one of its own is quoted, as in CSV. An
 // inch mark needs no quotes.

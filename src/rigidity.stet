@@ -77,7 +77,7 @@ pub fn analyze(mechanism: Mechanism) -> Rigidity {
 
   skeleton = Skeleton.of(mechanism)
   var game = skeleton.play()
-  motions = motions_left(game)
+  motions = game.motions()
   pieces = rigid_pieces(skeleton, edit game, mechanism.fixed)
 
   // A link that's locked to no other is all that holds its pins apart.
@@ -108,8 +108,6 @@ pub fn analyze(mechanism: Mechanism) -> Rigidity {
 
 // The pieces that have more than one link.
 pub fn Rigidity.clusters(self) -> List<List<Size>> { @pieces.filter(piece => piece.size > 1) }
-
-pub fn motions_left(game: Game) -> Int { game.free_pebbles() - pebbles.freedoms_of_a_body }
 
 fn rigid_pieces(skeleton: Skeleton, edit game: Game, fixed: Size) -> List<List<Size>> {
   proved require game.kept.point_count == skeleton.point_count
@@ -202,12 +200,12 @@ fn frees_nothing(left_out: Set<Size>, skeleton: Skeleton, motions: Int) -> Bool 
   claim if result { can_spare(left_out.keys(), skeleton, motions) }
 
   game = skeleton.play(left_out)
-  prove if motions_left(game) == motions { can_spare(left_out.keys(), skeleton, motions) } by {
+  prove if game.motions() == motions { can_spare(left_out.keys(), skeleton, motions) } by {
     // The distances that were kept are still there if fewer links are left out.
     prove every fewer: List<Size> {
       if every link in fewer { left_out.keys().has(link) } { skeleton.has_basis(game.kept, fewer) }
     }
   }
 
-  motions_left(game) == motions
+  game.motions() == motions
 }
