@@ -67,46 +67,90 @@ pub fn hold(mechanism: Mechanism) -> Held? {
   }
 }
 
+// How the rams divide as they're held one by one. Each list is in the order that they were listed.
+data Lineup { working: List<Size> = [], stuck: List<Size> = [], fighting: List<Size> = [] }
+
+// What comes free if one working ram floats, while the others are held.
+data Release { ram: Size, links: List<Size>, fighting_rams: Set<Size> }
+
 fn roles_of(mechanism: Mechanism, skeleton: Skeleton, still_free: [Size]) -> List<Role> {
   proved require mechanism.links.size <= skeleton.bodies.size
 
-  first = mechanism.links.size
-  ends = skeleton.bodies[first..].map(body => (body[0], body[1]))
-  var floating = Set<Size>.of(List.filled_by(ends.size, ram => first + ram))
-  var game = skeleton.play(floating)
-  var roles: List<Role> =
-    ends.map(((a, b)) => if game.is_held_apart(a, b) { :cannot_stroke } else { :fights([]) })
-
-  var working = List<Size>(), fighting = List<Size>()
-  for ram, (a, b) in ends {
-    invariant not floating.has(mechanism.fixed)
-
-    if game.hold_apart(a, b) {
-      working.push(ram)
-      _ = floating.swap_remove(first + ram)
-    } else if roles[ram] is :fights(_) {
-      fighting.push(ram)
-    }
-  }
-
-  // The other rams add nothing to the working ones, so those alone leave the same links free.
+  lineup = line_up(mechanism, skeleton)
   was_free = Set.of(still_free)
-  for ram in working {
-    invariant not floating.has(mechanism.fixed)
+  releases = lineup.working.map(ram => release(ram, lineup, mechanism, skeleton, was_free))
+  List.filled_by(mechanism.rams.size, ram => {
+    if lineup.working.find(ram) is some(at) {
+      :moves(releases[at].links)
+    } else if lineup.stuck.has(ram) {
+      :cannot_stroke
+    } else {
+      :fights(rivals_of(ram, releases))
+    }
+  })
+}
 
-    floating.add(first + ram)
-    game = skeleton.play(floating)
-    _ = floating.swap_remove(first + ram)
+fn line_up(mechanism: Mechanism, skeleton: Skeleton) -> Lineup {
+  proved require mechanism.links.size <= skeleton.bodies.size
 
-    free = free_links(mechanism, skeleton, edit game)
-    roles[ram] = :moves(free.filter(link => not was_free.has(link)))
-    for other in fighting {
-      if game.is_held_apart(ends[other].0, ends[other].1) { continue }
-      if edit roles[other] is :fights(rivals) { rivals.push(ram) }
+  rams: List<Size> = List.filled_by(mechanism.rams.size, ram => ram)
+  ends = rams.map(ram => ends_of(ram, mechanism, skeleton))
+  var game = play_with_floating(rams, mechanism, skeleton)
+  is_stuck = ends.map(((a, b)) => game.is_held_apart(a, b))
+
+  var lineup = Lineup {}
+  for ram, (a, b) in ends {
+    if is_stuck[ram] {
+      lineup.stuck.push(ram)
+    } else if game.hold_apart(a, b) {
+      lineup.working.push(ram)
+    } else {
+      lineup.fighting.push(ram)
     }
   }
 
-  roles
+  lineup
+}
+
+// `was_free` has the links that are free with every ram held. The other rams add nothing to the
+// working ones, so those alone leave the same links free.
+fn release(
+  ram: Size,
+  lineup: Lineup,
+  mechanism: Mechanism,
+  skeleton: Skeleton,
+  was_free: Set<Size>,
+) -> Release {
+  proved require mechanism.links.size <= skeleton.bodies.size
+
+  var game = play_with_floating(lineup.stuck + lineup.fighting + [ram], mechanism, skeleton)
+  links = free_links(mechanism, skeleton, edit game).filter(link => not was_free.has(link))
+  freed = lineup.fighting.filter(other => {
+    (a, b) = ends_of(other, mechanism, skeleton)
+    not game.is_held_apart(a, b)
+  })
+
+  Release { ram, links, fighting_rams: Set.of(freed) }
+}
+
+fn rivals_of(fighting: Size, releases: [Release]) -> List<Size> {
+  releases.filter_map(freed => if freed.fighting_rams.has(fighting) { freed.ram } else { none })
+}
+
+// In the skeleton of a mechanism whose rams are held, their bodies come after the links'.
+fn body_of(ram: Size, mechanism: Mechanism) -> Size { mechanism.links.size + ram }
+
+fn ends_of(ram: Size, mechanism: Mechanism, skeleton: Skeleton) -> (Size, Size) {
+  body = skeleton.bodies[body_of(ram, mechanism)]
+  (body[0], body[1])
+}
+
+fn play_with_floating(rams: [Size], mechanism: Mechanism, skeleton: Skeleton) -> Game {
+  proved require mechanism.links.size <= skeleton.bodies.size
+  claim result.kept.point_count == skeleton.point_count
+  claim result.kept.locks(skeleton.bodies[mechanism.fixed])
+
+  skeleton.play(Set.of(rams.map(ram => body_of(ram, mechanism))))
 }
 
 // The links that aren't locked to the frame.
