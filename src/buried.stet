@@ -1,5 +1,6 @@
-// Gives one more corner to each plate that others would cover between them. That depends on where
-// they are, so it comes after the layout, and moves nothing that's already placed.
+// Gives one more corner to each plate that others would cover between them. `Figure.of` can only
+// tell when one link has all the pins of another. This depends on where they are, so it comes after
+// the layout, and moves nothing that's already placed.
 import math { tau }
 import ./geometry { Vec }
 import ./scene { Scene }
@@ -24,9 +25,7 @@ pub fn uncover_plates(edit scene: Scene, bar_length: F64) {
       pile.view_as(link, [Patch(stretched(plate.outline, place), plate.margin)]).is_plain()
     }) else continue
 
-    scene.figure.shapes[link].nodes.push(scene.figure.node_count)
-    scene.figure.node_count += 1
-    scene.positions.push(corner)
+    scene.add_corner(link, corner)
     pile.links[link] = scene.patches_of(:link(link))
   }
 }

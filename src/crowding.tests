@@ -7,7 +7,7 @@ import ./samples { pinned }
 fn overlaps_with_b_at(x: F64, y: F64) -> Text? {
   mechanism = pinned(samples.four_bar)
   positions: List<Vec> = [vec2(0.0, 0.0), vec2(300.0, 100.0), vec2(x, y), vec2(300.0, 300.0)]
-  not_joints(mechanism, Scene { figure: Figure.of(mechanism), positions })?.detail
+  not_joints(mechanism, Scene(Figure.of(mechanism), positions))?.detail
 }
 
 test "a pin that's drawn over another bar or a pedestal is pointed out" {
@@ -29,7 +29,7 @@ test "a pin is over a tall pedestal at its wide foot, but not at the same offset
       vec2(300.0, 0.0),
       vec2(300.0, 300.0),
     ]
-    scene = Scene { figure: Figure.of(mechanism), positions }
+    scene = Scene(Figure.of(mechanism), positions)
     expect (not_joints(mechanism, scene)?.detail else "none") == expected
   }
 }

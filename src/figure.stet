@@ -1,4 +1,7 @@
-// Decides what each link, ram and pin looks like, before anything has a position.
+// What each link, ram and pin looks like, apart from where it is.
+//
+// A link that would leave nothing to see gets a corner, which is a node with no pin. `Figure.of`
+// adds those that the list alone calls for. buried.stet adds those that depend on the positions.
 import ./geometry { Vec }
 import ./mechanism { Mechanism }
 import ./ram_shape { RamShape }
@@ -29,21 +32,21 @@ pub fn Shape.outlines(self, positions: [Vec]) -> List<List<Vec>> {
   }
 }
 
-// The nodes are the pins, followed by the corners that only the drawing has. There's a shape for
-// each link, and `stack` has the moving links in the order that they're painted.
-pub data Figure {
-  node_count: Size,
-  shapes: List<Shape>,
-  fixed: Size,
-  stack: List<Size>,
-  rams: List<RamShape>,
-  pins: List<PinForm>,
+// The nodes are the pins, followed by the corners. There's a shape for each link, and `stack` has
+// the moving links in the order that they're painted.
+pub type Figure {
+  pub readonly node_count: Size,
+  pub readonly shapes: List<Shape>,
+  pub readonly fixed: Size,
+  pub readonly stack: List<Size>,
+  pub readonly rams: List<RamShape>,
+  pub readonly pins: List<PinForm>,
 }
 
 pub fn Figure.of(mechanism: Mechanism) -> Figure {
   var figure = Figure {
     node_count: mechanism.pin_names.size,
-    shapes: [],
+    shapes: List.filled_by(mechanism.links.size, link => plain_shape(mechanism, link)),
     fixed: mechanism.fixed,
     stack: [],
     rams: ram_shape.shapes_of(mechanism),
@@ -51,10 +54,9 @@ pub fn Figure.of(mechanism: Mechanism) -> Figure {
   }
 
   for index, link in mechanism.links {
-    shape = shape_of(mechanism, index, figure.node_count)
-    figure.node_count += shape.nodes.size - link.pins.size
-    figure.shapes.push(shape)
-    if index != mechanism.fixed { figure.stack.push(index) }
+    if index == mechanism.fixed { continue }
+    if link.pins.size == 1 or is_within_another(mechanism, index) { figure.add_corner(index) }
+    figure.stack.push(index)
   }
 
   // Large plates go underneath, where they hide the least.
@@ -63,29 +65,38 @@ pub fn Figure.of(mechanism: Mechanism) -> Figure {
   figure
 }
 
+// The corner is the free end of a bar with one pin, the bend in a bar with two, or a point that a
+// plate stretches out to.
+pub fn Figure.add_corner(edit self, link: Size) {
+  claim @node_count == old @node_count + 1
+
+  edit shape = @shapes[link]
+  shape.nodes.insert(if shape.form is :bar { 1 } else { shape.nodes.size }, @node_count)
+  @node_count += 1
+}
+
 fn pin_forms(mechanism: Mechanism) -> List<PinForm> {
   mechanism.with_rams_held()
     .links_by_pin()
     .map(links => if links.size > 1 { :pivot } else { :hole })
 }
 
-// A link gets an extra corner if its pins alone would leave nothing to see.
-fn shape_of(mechanism: Mechanism, link: Size, corner: Size) -> Shape {
+// A link's shape with no corners.
+fn plain_shape(mechanism: Mechanism, link: Size) -> Shape {
   pins = mechanism.links[link].pins
-  if link == mechanism.fixed { return Shape { form: :ground, nodes: pins } }
-
-  is_hidden = is_covered(mechanism, link)
-  match pins {
-    [only] => Shape { form: :bar, nodes: [only, corner] }
-    [a, b] if is_hidden => Shape { form: :bar, nodes: [a, corner, b] }
-    [_, _] => Shape { form: :bar, nodes: pins }
-    _ if is_hidden => Shape { form: :plate, nodes: pins + [corner] }
-    else => Shape { form: :plate, nodes: pins }
+  form: Form = if link == mechanism.fixed {
+    :ground
+  } else if pins.size <= 2 {
+    :bar
+  } else {
+    :plate
   }
+
+  Shape { form, nodes: pins }
 }
 
 // Whether a larger link, or an earlier twin, has all of this link's pins.
-fn is_covered(mechanism: Mechanism, link: Size) -> Bool {
+fn is_within_another(mechanism: Mechanism, link: Size) -> Bool {
   pins = mechanism.links[link].pins
   for index, other in mechanism.links {
     if index == mechanism.fixed or (index >= link and other.pins.size == pins.size) { continue }

@@ -7,7 +7,21 @@ import ./visibility { Patch, Pile }
 
 pub const outline_width = 1.6
 
-pub data Scene { figure: Figure, positions: List<Vec> }
+pub type Scene { pub readonly figure: Figure, pub readonly positions: List<Vec> }
+  claim @positions.size == @figure.node_count
+
+pub fn Scene.new(take figure: Figure, take positions: List<Vec>) -> Scene {
+  require positions.size == figure.node_count
+
+  Scene { figure, positions }
+}
+
+pub fn Scene.add_corner(edit self, link: Size, at: Vec) {
+  claim identical(@positions, old @positions + [at])
+
+  @figure.add_corner(link)
+  @positions.push(at)
+}
 
 // The corners of the box around the nodes and the rams, which may stand out beyond their pins.
 // They're on whole pixels, so that the beam meets its hatching.

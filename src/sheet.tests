@@ -28,7 +28,7 @@ fn scattered_sheet(mechanism: Mechanism, seed: Int) -> Text {
   wanted = List.filled_by(figure.node_count, _ => Point { x: rng.below(side), y: rng.below(side) })
   positions = pose.choose(mechanism, found, wanted, edit rng).map(layout.position_of)
   compose(mechanism, found, Sketch {
-    scene: Scene { figure, positions },
+    scene: Scene(figure, positions),
     shades: shades.of_links(found.pieces, mechanism.links.size, mechanism.colorings),
   })
 }

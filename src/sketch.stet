@@ -38,7 +38,7 @@ pub fn Sketch.of(mechanism: Mechanism, found: Rigidity, seed: Int) -> Sketch {
 
   figure = Figure.of(mechanism)
   points = layout.arrange(mechanism, figure, found, bar_length(mechanism), seed)
-  var scene = Scene { figure, positions: points.map(layout.position_of) }
+  var scene = Scene(figure, points.map(layout.position_of))
   buried.uncover_plates(edit scene, bar_length(mechanism))
   Sketch { scene, shades: shades.of_links(found.pieces, mechanism.links.size, mechanism.colorings) }
 }
