@@ -6,7 +6,15 @@ import ./geometry { Vec }
 import ./scene { Scene }
 import ./visibility { Patch, Pile }
 
-const corner_clearance = 40.0  // from all else that's painted
+// A corner stays as far from all that's painted as the pins do from each other, in pixels.
+const corner_clearance = 40.0
+
+// How far beyond the plate's edge a corner is tried, in bar lengths. A short reach keeps the plate
+// compact, and a long one gets it out from under a heap.
+const corner_reaches = [0.6, 0.9, 1.2, 1.6]
+
+// At each reach it's tried every 15 degrees, so that it can find a gap between other links.
+const corner_directions = 24
 
 pub fn uncover_plates(edit scene: Scene, bar_length: F64) {
   spec placed = (old scene).positions
@@ -38,9 +46,9 @@ fn free_corners(hull: [Vec], nodes: [Vec], pile: Pile, bar_length: F64) -> List<
   middle = geometry.middle_of(hull)
   lowest = geometry.bounds(nodes).0.y
   var places = List<Vec>()
-  for reach in [0.6, 0.9, 1.2, 1.6] {
-    for step in 0..24 {
-      toward = geometry.direction(tau * F64(step) / 24.0)
+  for reach in corner_reaches {
+    for step in 0..corner_directions {
+      toward = geometry.direction(tau * F64(step) / F64(corner_directions))
       edge =
         hull.map(corner => (corner - middle).dot(toward)).max() else panic("a plate has corners")
       place = (middle + toward * (edge + reach * bar_length)).map(pixels => pixels.round())

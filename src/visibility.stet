@@ -12,6 +12,14 @@ const sliver_radius = 1.0
 pub const plain_radius = 34.0
 const plain_outline = 100.0
 
+// Each side of an outline is cut into this many stretches, and each is judged by its middle. That's
+// rough, but the total is only compared with `plain_outline`.
+const stretches_per_side = 10
+
+// An outline shows where it's this many pixels clear of what's over it. Any closer, and the two
+// lines would look like one.
+const outline_gap = 4.0
+
 // All that's within `margin` of a convex outline. `low` and `high` are the corners of its box.
 pub type Patch { pub readonly outline: List<Vec>, pub readonly margin: F64, low: Vec, high: Vec }
 
@@ -117,9 +125,9 @@ fn View.outline_shown(self, patch: Patch) -> F64 {
   for at in 0..patch.outline.size {
     (a, b) = geometry.side(patch.outline, at)
     outward = (a - b).normalize_or_zero().perpendicular() * patch.margin
-    for step in 0..10 {
-      spot = a.mix(b, (F64(step) + 0.5) / 10.0) + outward
-      if @is_open_at(spot, 4.0) { length += (b - a).length() / 10.0 }
+    for stretch in 0..stretches_per_side {
+      middle = a.mix(b, (F64(stretch) + 0.5) / F64(stretches_per_side)) + outward
+      if @is_open_at(middle, outline_gap) { length += (b - a).length() / F64(stretches_per_side) }
     }
   }
 
