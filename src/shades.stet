@@ -2,14 +2,24 @@
 // them.
 import colors { Color }
 import random { Rng }
-import ./paints { Coloring }
+import ./paints { Coloring, Paint }
 import ./rigidity { are_disjoint }
 
-// The first, a steel gray, is for the fixed link's piece. The maker's colors are among the rest.
+// The first shades to be handed out. A piece gives its shade up if the maker asks for that color.
 const palette: List<Color> = [
-  "#b8c0c8", "#f6c550", "#7fbde9", "#93d08f", "#f39a83", "#c6a8e6", "#7fdcd2", "#f7b9d6", "#d9e876",
-  "#c9a577", "#fbe9c0", "#d3e2ff",
-].map(hex => colors.parse(hex) else panic("the palette is in hex"))
+  colors.rgb(0xb8, 0xc0, 0xc8),  // steel gray, for the fixed link's piece
+  Paint.yellow.fill,
+  Paint.blue.fill,
+  Paint.green.fill,
+  Paint.red.fill,
+  Paint.purple.fill,
+  Paint.teal.fill,
+  Paint.pink.fill,
+  colors.rgb(0xd9, 0xe8, 0x76),  // lime
+  Paint.brown.fill,
+  colors.rgb(0xfb, 0xe9, 0xc0),  // cream
+  colors.rgb(0xd3, 0xe2, 0xff),  // pale blue
+]
 
 pub spec fn is_gray(shade: Color) -> Bool {
   (red, green, blue) = (shade.red(), shade.green(), shade.blue())
@@ -115,13 +125,17 @@ fn take_another(edit taken: List<Color>, edit rng: Rng) -> Color {
   claim not (old taken).has(result) and taken == old taken + [result]
   claim if (old taken).has(palette[0]) { not is_gray(result) } else { result == palette[0] }
 
+  shade = palette.first_where(color => not taken.has(color)) else new_shade(taken, edit rng)
+  taken.push(shade)
+  shade
+}
+
+// For when the palette is used up. It tries again if each candidate was gray or already taken.
+fn new_shade(taken: [Color], edit rng: Rng) -> Color {
+  claim not taken.has(result) and not is_gray(result)
+
   loop {
-    shade =
-      palette.first_where(color => not taken.has(color)) else unlike(taken, edit rng) else continue
-    if not taken.has(shade) {
-      taken.push(shade)
-      return shade
-    }
+    if unlike(taken, edit rng) is some(shade) and not taken.has(shade) { return shade }
   }
 }
 

@@ -1,5 +1,3 @@
-import ./paints { Paint }
-
 test "the links of a piece share its shade" {
   expect of_links([[1], [0, 3], [2]], 4, []) == [palette[1], palette[0], palette[2], palette[1]]
 }
